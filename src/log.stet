@@ -1,0 +1,96 @@
+// All that a tablet knows: the entries that each forester has made. Entries never change, and the
+// map is worked out from them.
+import ./grid { Cell }
+
+// A tablet's position in the crew.
+pub type TabletId = Size
+
+// How many entries of each tablet are known. This is a vector clock.
+pub type Tally = List<Size>
+
+// New shapes for some ground: several pieces for a split, or one for a combination.
+pub data Drawing {
+  replaces: List<Text>,    // the stands that the forester saw there
+  piece: Map<Cell, Size>,  // the piece that each cell is in
+  piece_sizes: List<Size>,
+}
+
+pub table Treatment | verb: Str | done: Str {
+  planting          | "plant"   | "planted"
+  thinning          | "thin"    | "thinned"
+}
+
+// Work is tied to its cells. The stand's name only says what the forester saw.
+pub data Work { treatment: Treatment, stand: Text, cells: List<Cell> }
+
+pub type Act = drawing(Drawing) | work(Work)
+
+// `seen` is what the author's tablet held when the entry was made.
+pub data Entry { author: TabletId, seen: Tally, act: Act } where author < seen.size
+
+// How many entries its author made before this one.
+pub fn Entry.index(self) -> Size { @seen[@author] }
+
+pub fn Entry.saw(self, other: Entry) -> Bool {
+  other.author < @seen.size and other.index() < @seen[other.author]
+}
+
+// The piece that this entry puts a cell in, if it's a drawing that covers the cell.
+pub fn Entry.piece_at(self, cell: Cell) -> Size? {
+  :drawing(drawing) = @act else return none
+  drawing.piece.get(cell)
+}
+
+pub fn Entry.is_combination(self) -> Bool {
+  @act is :drawing(drawing) and drawing.piece_sizes.size == 1
+}
+
+// Each author's entries are kept apart, so the order in which they arrived leaves no trace.
+pub type Log { pub readonly by_author: List<List<Frozen<Entry>>> }
+  // No entry is held twice, and none is skipped.
+  claim every author, entries in @by_author {
+    every index, entry in entries { entry.author == author and entry.index() == index }
+  }
+
+pub fn Log.new(tablets: Size) -> Log { Log { by_author: List.filled(tablets, []) } }
+
+pub fn Log.tally(self) -> Tally { @by_author.map(entries => entries.size) }
+
+// An entry is only taken after everything that its author had seen, and only once.
+pub fn Log.is_ready_for(self, entry: Entry) -> Bool {
+  entry.seen.size == @by_author.size
+    and entry.index() == @by_author[entry.author].size
+    and every author, count in entry.seen { count <= @by_author[author].size }
+}
+
+pub fn Log.add(edit self, take entry: Frozen<Entry>) {
+  require @is_ready_for(entry)
+
+  // The entry is added, and nothing that was there changes.
+  claim @by_author.size == (old @by_author).size
+  claim every author, before in old @by_author {
+    identical(
+      @by_author[author],
+      if author == (old entry).author { before + [old entry] } else { before },
+    )
+  }
+
+  @by_author[entry.author].push(entry)
+}
+
+// The entries that a tablet with this tally lacks, in the order of `history`.
+pub fn Log.after(self, tally: Tally) -> List<Frozen<Entry>> {
+  require tally.size == @by_author.size
+
+  var missing = List<Frozen<Entry>>()
+  for author, entries in @by_author {
+    if tally[author] < entries.size { missing.extend(entries[tally[author]..]) }
+  }
+
+  // An entry has seen more than any entry that it saw. The sort is stable, so ties go by author.
+  missing.sort_by_int(entry => entry.seen.sum())
+  missing
+}
+
+// All the entries, in an order that every tablet agrees on. Each comes after those that it saw.
+pub fn Log.history(self) -> List<Frozen<Entry>> { @after(List.filled(@by_author.size, 0)) }
