@@ -1,0 +1,17 @@
+// Helps tests write drawings as pictures.
+import ./grid { Cell }
+import ./log { Drawing, Entry, TabletId, Tally }
+
+// The picture has a digit for each cell that's in a piece, and a dot for each other cell. Spaces
+// separate its rows.
+pub fn sketch(author: TabletId, take seen: Tally, picture: Str) -> Frozen<Entry> {
+  var piece = Map<Cell, Size>(), piece_sizes = List<Size>()
+  for cell, mark in picture.replace(" ", "").bytes {
+    digit = mark.to_digit(10) else continue
+    piece[cell] = Size(digit)
+    piece_sizes.grow_to(Size(digit) + 1, 0)
+    piece_sizes[digit] += 1
+  }
+
+  Frozen.of(Entry { author, seen, act: :drawing(Drawing { replaces: [], piece, piece_sizes }) })
+}
