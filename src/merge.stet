@@ -1,0 +1,196 @@
+// Turns competing drawings into one map.
+//
+// First the drawings are intersected: an overlap is a patch whose cells are all under the same top
+// shapes. Then overlaps that someone drew as one shape are joined again, unless that would put both
+// sides of a boundary in one stand. Erasing lines alone wouldn't do, because the two sides of a
+// line could still be joined around its end.
+import ./grid { Cell }
+import ./layers {
+  Layers, Shape, may_share_a_stand, same_shapes_are_alike, same_top_may_share, sharing_is_mutual,
+}
+import ./patches { Patches }
+
+// The border between two overlaps, given by the first two cells that face each other across it.
+data Seam { near: Cell, far: Cell, length: Size }
+
+// A seam that stayed open because of a split, which is a position in the history.
+pub data Refusal { near: Cell, far: Cell, split: Size }
+
+pub data Merged { stands: Patches, refusals: List<Refusal> }
+
+// No group has ground from both sides of a boundary.
+pub spec fn keeps_boundaries(layers: Layers, group: [Int]) -> Bool {
+  every a in 0..group.size {
+    every b in 0..group.size {
+      if group[a] == group[b] { may_share_a_stand(layers.history, a, b) }
+    }
+  }
+}
+
+pub fn merge(survey: Patches, layers: Layers) -> Merged {
+  require layers.over.size == survey.owner.size
+  claim result.stands.grid == survey.grid
+  claim keeps_boundaries(layers, result.stands.owner)
+
+  overlaps = intersect(survey, layers)
+  var group = copy overlaps.owner, members = copy overlaps.cells, refusals = List<Refusal>()
+  for seam in seams(overlaps, layers) {
+    invariant group.size == layers.over.size
+    invariant lists_members(group, members)
+    invariant keeps_boundaries(layers, group)
+
+    near = group[seam.near]
+    far = group[seam.far]
+    if near == far { continue }
+
+    match boundary_across(layers, members[near], members[far]) {
+      some(split) => refusals.push(Refusal { near: seam.near, far: seam.far, split })
+      none => join(edit group, edit members, near, far)
+    }
+  }
+
+  Merged { stands: Patches.of(survey.grid, group), refusals }
+}
+
+fn intersect(survey: Patches, layers: Layers) -> Patches {
+  require layers.over.size == survey.owner.size
+  claim result.grid == survey.grid
+  claim keeps_boundaries(layers, result.owner)
+
+  // A cell's label is the first cell that's like it. The survey only counts where nobody has drawn.
+  var first_like = Map<(List<Shape>, Int?), Cell>(), labels = List<Int>()
+  for cell, top in layers.top {
+    invariant labels.size == cell
+    invariant every key, first in first_like { first < cell and layers.top[first] == key.0 }
+    invariant every done, first in labels {
+      0 <= first < cell and layers.top[first] == layers.top[done]
+    }
+
+    surveyed: Int? = if top.is_empty() { survey.owner[cell] } else { none }
+    labels.push(first_like.get_or_insert((top, surveyed), cell))
+  }
+
+  prove every a in 0..labels.size {
+    every b in 0..labels.size {
+      if labels[a] == labels[b] { may_share_a_stand(layers.history, a, b) }
+    }
+  } by {
+    same_top_may_share(layers, a, b)
+  }
+
+  Patches.of(survey.grid, labels)
+}
+
+// The borders that run through some top shape, longest first, and then in the order of their cells.
+// That order doesn't depend on the rest of the map, so an edit elsewhere can't change what's
+// joined.
+fn seams(overlaps: Patches, layers: Layers) -> List<Seam> {
+  var found = Map<(Int, Int), Seam>()
+  for near, here in overlaps.owner {
+    for far in overlaps.grid.neighbors(near) {
+      there = overlaps.owner[far]
+      if here < there and layers.top[near].any(shape => layers.top[far].has(shape)) {
+        found.get_or_insert((here, there), Seam { near, far, length: 0 }).length += 1
+      }
+    }
+  }
+
+  found.values().sorted_by(seam => (-seam.length, seam.near, seam.far))
+}
+
+// Finds a split that keeps any of these cells apart from any of those.
+fn boundary_across(layers: Layers, these: [Cell], those: [Cell]) -> Size? {
+  claim if result is none {
+    every a in these {
+      every b in those {
+        may_share_a_stand(layers.history, a, b) and may_share_a_stand(layers.history, b, a)
+      }
+    }
+  }
+
+  near_samples = samples(layers, these)
+  far_samples = samples(layers, those)
+  for done, near in near_samples {
+    invariant every a in near_samples[..done] {
+      every b in far_samples { may_share_a_stand(layers.history, a, b) }
+    }
+
+    for at, far in far_samples {
+      invariant every b in far_samples[..at] { may_share_a_stand(layers.history, near, b) }
+
+      if layers.boundary_between(near, far) is some(split) { return split }
+    }
+  }
+
+  prove every a in these {
+    every b in those {
+      may_share_a_stand(layers.history, a, b) and may_share_a_stand(layers.history, b, a)
+    }
+  } by {
+    if near_samples.first_where(cell => layers.over[cell] == layers.over[a]) is some(near)
+        and far_samples.first_where(cell => layers.over[cell] == layers.over[b]) is some(far) {
+      same_shapes_are_alike(layers, a, near, far)
+      sharing_is_mutual(layers.history, a, far)
+      same_shapes_are_alike(layers, b, far, a)
+      sharing_is_mutual(layers.history, b, a)
+    }
+  }
+
+  none
+}
+
+// One cell for each history among these cells, so that large stands needn't be compared cell by
+// cell.
+fn samples(layers: Layers, cells: [Cell]) -> List<Cell> {
+  claim every cell in result { cell < layers.over.size }
+  claim every cell in cells {
+    cell < layers.over.size and any sample in result { layers.over[sample] == layers.over[cell] }
+  }
+
+  var histories = Set<List<Shape>>(), found = List<Cell>()
+  for at, cell in cells {
+    invariant every sample in found { sample < layers.over.size }
+    invariant every shapes in histories {
+      any sample in found { layers.over[sample] == shapes }
+    }
+
+    invariant every done in cells[..at] {
+      done < layers.over.size and histories.has(layers.over[done])
+    }
+
+    if not histories.has(layers.over[cell]) {
+      histories.add(layers.over[cell])
+      found.push(cell)
+    }
+  }
+
+  found
+}
+
+spec fn lists_members(group: [Int], members: [List<Cell>]) -> Bool {
+  (every cell, id in group { 0 <= id < members.size and members[id].has(cell) })
+    and every id, cells in members {
+      every cell in cells { cell < group.size and group[cell] == id }
+    }
+}
+
+fn join(edit group: List<Int>, edit members: List<List<Cell>>, kept: Int, absorbed: Int) {
+  proved require lists_members(group, members)
+  require 0 <= kept < members.size and 0 <= absorbed < members.size and kept != absorbed
+  claim lists_members(group, members) and group.size == (old group).size
+  claim every cell, id in old group {
+    group[cell] == if id == absorbed { kept } else { id }
+  }
+
+  moved = replace(edit members[absorbed], [])
+  for at, cell in moved {
+    invariant group.size == (old group).size
+    invariant every other, id in old group {
+      group[other] == if moved[..at].has(other) { kept } else { id }
+    }
+
+    group[cell] = kept
+  }
+
+  members[kept].append(moved)
+}

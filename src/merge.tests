@@ -1,0 +1,47 @@
+import ./grid { Grid }
+import ./layers { History }
+import ./sketches { sketch }
+
+// The pictures have a digit for each cell, and a space after each row. Stands are numbered in the
+// order of their first cells.
+fn merged(survey: Str, take history: History) -> Text {
+  rows = survey.words().list()
+  grid = Grid { width: rows[0].size, height: rows.size }
+  patches = Patches.of(grid, survey.replace(" ", "").bytes.map(digit => Int(digit)))
+  stands = merge(patches, Layers.of(history, grid.size())).stands
+  stands.owner.chunks(grid.width).map(row => row.map(stand => "{stand}").join("")).join(" ")
+}
+
+expect merged("001 221", []) == "001 221"
+
+test "competing splits are intersected" {
+  expect merged("00 00", [sketch(0, [0, 0], "01 01"), sketch(1, [0, 0], "00 11")]) == "01 23"
+}
+
+test "an intersection that falls apart gives a stand for each part" {
+  history = [sketch(0, [0, 0], "010 000"), sketch(1, [0, 0], "000 111")]
+  expect merged("000 000", history) == "012 333"
+}
+
+test "a combination can't get around the end of a boundary, and joins the longer border" {
+  history = [sketch(0, [0, 0], "00. 11. 11."), sketch(1, [0, 0], "000 000 000")]
+  expect merged("001 001 001", history) == "001 111 111"
+}
+
+test "pieces that don't touch each other still aren't joined by an unaware combination" {
+  history = [sketch(0, [0, 0], "0. 1. 2."), sketch(1, [0, 0], "00 00 00")]
+  expect merged("01 01 01", history) == "00 10 20"
+}
+
+test "a combination that saw the boundary removes it" {
+  expect merged("001", [sketch(0, [0, 0], "01."), sketch(1, [1, 0], "000")]) == "000"
+}
+
+test "overlapping combinations add up" {
+  expect merged("012", [sketch(0, [0, 0], "00."), sketch(1, [0, 0], ".00")]) == "000"
+}
+
+test "overlapping combinations don't undo a split that neither forester undid" {
+  history = [sketch(0, [0, 0], "01 .."), sketch(0, [1, 0], "0. 00"), sketch(1, [1, 0], ".0 00")]
+  expect merged("00 11", history) == "01 00"
+}
