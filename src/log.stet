@@ -54,6 +54,10 @@ pub type Log { pub readonly by_author: List<List<Frozen<Entry>>> }
 
 pub fn Log.new(tablets: Size) -> Log { Log { by_author: List.filled(tablets, []) } }
 
+pub spec fn Log.holds(self, entry: Frozen<Entry>) -> Bool {
+  entry.author < @by_author.size and @by_author[entry.author].has(entry)
+}
+
 pub fn Log.tally(self) -> Tally { @by_author.map(entries => entries.size) }
 
 // An entry is only taken after everything that its author had seen, and only once.
@@ -81,9 +85,20 @@ pub fn Log.add(edit self, take entry: Frozen<Entry>) {
 // The entries that a tablet with this tally lacks, in the order of `history`.
 pub fn Log.after(self, tally: Tally) -> List<Frozen<Entry>> {
   require tally.size == @by_author.size
+  claim every author, entries in @by_author {
+    every index, entry in entries { index < tally[author] or result.has(entry) }
+  }
+
+  claim every entry in result { @holds(entry) }
 
   var missing = List<Frozen<Entry>>()
   for author, entries in @by_author {
+    invariant every done in 0..author {
+      every index, entry in @by_author[done] { index < tally[done] or missing.has(entry) }
+    }
+
+    invariant every entry in missing { @holds(entry) }
+
     if tally[author] < entries.size { missing.extend(entries[tally[author]..]) }
   }
 
@@ -93,4 +108,12 @@ pub fn Log.after(self, tally: Tally) -> List<Frozen<Entry>> {
 }
 
 // All the entries, in an order that every tablet agrees on. Each comes after those that it saw.
-pub fn Log.history(self) -> List<Frozen<Entry>> { @after(List.filled(@by_author.size, 0)) }
+pub fn Log.history(self) -> List<Frozen<Entry>> {
+  claim every entries in @by_author {
+    every entry in entries { result.has(entry) }
+  }
+
+  claim every entry in result { @holds(entry) }
+
+  @after(List.filled(@by_author.size, 0))
+}

@@ -1,5 +1,6 @@
-// Helps tests write drawings as pictures.
-import ./grid { Cell }
+// Helps tests write surveys and drawings as pictures.
+import ./estate { Estate, SurveyName, TabletName }
+import ./grid { Cell, Grid }
 import ./log { Drawing, Entry, TabletId, Tally }
 
 // The picture has a digit for each cell that's in a piece, and a dot for each other cell. Spaces
@@ -14,4 +15,11 @@ pub fn sketch(author: TabletId, take seen: Tally, picture: Str) -> Frozen<Entry>
   }
 
   Frozen.of(Entry { author, seen, act: :drawing(Drawing { replaces: [], piece, piece_sizes }) })
+}
+
+// The picture has a capital letter for each cell, and spaces separate its rows.
+pub fn estate_of(take tablets: List<TabletName>, picture: Str) -> Estate {
+  rows = picture.words().list()
+  names = picture.replace(" ", "").char_list().map(letter => SurveyName("{letter}"))
+  Estate(tablets, Grid { width: rows[0].size, height: rows.size }, names)
 }

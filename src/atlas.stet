@@ -1,0 +1,80 @@
+// The map that a tablet shows: its stands and their names. It depends only on which entries the
+// tablet holds, so tablets that hold the same ones agree without any further talk.
+import ./estate { Estate }
+import ./grid { Cell, letters }
+import ./layers { Layers, Shape }
+import ./log { Drawing, Log }
+import ./merge { Refusal, keeps_boundaries, merge }
+import ./patches { Patches }
+
+pub type Atlas {
+  pub readonly layers: Layers,
+  pub readonly stands: Patches,
+  pub readonly names: List<Text>,
+  pub readonly refusals: List<Refusal>,
+}
+  // No stand has ground from both sides of a boundary that its combinations didn't see.
+  claim keeps_boundaries(@layers, @stands.owner)
+
+pub fn Atlas.of(estate: Estate, log: Log) -> Atlas {
+  claim result.stands.grid == estate.survey.grid
+  claim identical(result.layers.history, log.history())
+
+  layers = Layers.of(log.history(), estate.grid().size())
+  merged = merge(estate.survey, layers)
+  names = merged.stands.cells.map(cells => stand_name(estate, layers, cells))
+  Atlas { layers, stands: merged.stands, names, refusals: merged.refusals }
+}
+
+// The combination ann1 draws the shape ann1, and the split ann2 draws ann2a, ann2b and so on.
+pub fn shape_name(estate: Estate, layers: Layers, shape: Shape) -> Text {
+  entry = layers.history[shape.entry]
+  estate.entry_name(entry) + if entry.is_combination() { "" } else { letters(shape.piece) }
+}
+
+// A shape that someone drew or surveyed keeps its name. A stand that nobody drew is named for the
+// shapes that it came from, and if those don't say which ground it is, for its first cell too.
+fn stand_name(estate: Estate, layers: Layers, cells: [Cell]) -> Text {
+  if layers.over[cells[0]].first_where(shape => is_exactly(layers, shape, cells)) is some(shape) {
+    return shape_name(estate, layers, shape)
+  }
+
+  survey = estate.survey
+  surveyed = survey.owner[cells[0]]
+  if survey.cells[surveyed].size == cells.size
+      and cells.all(cell => survey.owner[cell] == surveyed) {
+    return estate.survey_names[surveyed]
+  }
+
+  var sources = Set<Shape>()
+  for cell in cells { sources.extend(layers.top[cell]) }
+
+  shapes = sources.keys().sorted_by(shape => (shape.entry, shape.piece))
+  name = shapes.map(shape => shape_name(estate, layers, shape)).join("+")
+  if is_whole_overlap(layers, shapes, cells) {
+    name
+  } else {
+    "{name}@{survey.grid.cell_name(cells[0])}"
+  }
+}
+
+pub fn drawing_of(layers: Layers, shape: Shape) -> read Drawing {
+  :drawing(drawing) = layers.history[shape.entry].act else panic("only a drawing has shapes")
+  drawing
+}
+
+fn covers(layers: Layers, shape: Shape, cell: Cell) -> Bool {
+  layers.history[shape.entry].piece_at(cell) == shape.piece
+}
+
+fn is_exactly(layers: Layers, shape: Shape, cells: [Cell]) -> Bool {
+  drawing_of(layers, shape).piece_sizes[shape.piece] == cells.size
+    and cells.all(cell => covers(layers, shape, cell))
+}
+
+// Whether the cells are just those that all of these shapes have in common.
+fn is_whole_overlap(layers: Layers, shapes: [Shape], cells: [Cell]) -> Bool {
+  cells.all(cell => shapes.all(shape => covers(layers, shape, cell)))
+    and cells.size == drawing_of(layers, shapes[0]).piece
+      .count((cell, _) => { shapes.all(shape => covers(layers, shape, cell)) })
+}
