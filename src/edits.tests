@@ -1,0 +1,34 @@
+import ./log { Log }
+import ./sketches { estate_of, sketch }
+
+fn act(change: Edit) -> Act {
+  act_for(Atlas.of(estate_of(["ann"], "AAAB CCDB"), Log(1)), change)
+}
+
+fn draws(change: Edit, picture: Str) -> Bool {
+  act(change) is :drawing(made)
+    and sketch(0, [0], picture).act is :drawing(expected)
+    and (made.piece, made.piece_sizes) == (expected.piece, expected.piece_sizes)
+}
+
+test "a split makes a piece of each patch, and ignores marks outside the stand" {
+  expect draws(:split(:named("A"), [2, 3, 6]), "001. ....")
+  expect draws(:split(:at(0), [1]), "012. ....")
+}
+
+test "a combination can reach a stand through another" {
+  expect draws(:combine([:named("B"), :named("C"), :at(6)]), "...0 0000")
+}
+
+test "work is recorded on the cells that the forester sees" {
+  expect act(:treat(:thinning, :at(7)))
+    == :work(Work { treatment: :thinning, stand: "B", cells: [3, 7] })
+}
+
+test "edits that make no sense are refused" {
+  expect act(:treat(:planting, :named("E"))) fails Mistake.unknown_stand("E")
+  expect act(:split(:named("A"), [3])) fails Mistake.one_side_only("A")
+  expect act(:split(:named("A"), [0, 1, 2])) fails Mistake.one_side_only("A")
+  expect act(:combine([:named("A"), :at(1)])) fails Mistake.too_few_stands
+  expect act(:combine([:named("B"), :named("C")])) fails Mistake.not_adjoining
+}
