@@ -1,5 +1,6 @@
 // All that a tablet knows: the entries that each forester has made. Entries never change, and the
 // map is worked out from them.
+import bytes { Bytes }
 import ./grid { Cell }
 
 // A tablet's position in the crew.
@@ -27,6 +28,8 @@ pub type Act = drawing(Drawing) | work(Work)
 
 // `seen` is what the author's tablet held when the entry was made.
 pub data Entry { author: TabletId, seen: Tally, act: Act } where author < seen.size
+
+pub Entry is Bytes
 
 // How many entries its author made before this one.
 pub fn Entry.index(self) -> Size { @seen[@author] }

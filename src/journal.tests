@@ -1,0 +1,29 @@
+import ./sketches { sketch }
+
+test "a power cut at any byte keeps the earlier entries, and later ones can follow" {
+  first = sketch(0, [0], "001")
+  torn = sketch(0, [1], "01.")
+  later = sketch(0, [1], "000")
+  body = bytes.encode<Entry>(torn)
+  at = each(0..=header_size + body.size)
+  leaves_zeros = each(false, true)
+
+  var flash = Flash()
+  flash.save(first)
+  flash.fail_next_write(Tear { at: u32(at), leaves_zeros })
+  expect flash.save(torn) fails PowerCut {}
+
+  // The record is whole if all of it was written, or if zeros were all that was left to write.
+  is_whole = at >= header_size and body[at - header_size..].all(byte => leaves_zeros and byte == 0)
+  kept: List<Entry> = if is_whole { [first, torn] } else { [first] }
+  expect flash.recover() == kept
+
+  flash.save(later)
+  expect flash.recover() == kept + [later]
+}
+
+test "any entries read back" (entries: List<Entry>) {
+  var flash = Flash()
+  for entry in entries { flash.save(entry) }
+  expect flash.recover() == entries
+}
