@@ -1,0 +1,80 @@
+// The rules that each tablet follows.
+//
+// A tablet saves an entry before it shows, confirms or sends it. Otherwise it could forget an entry
+// that another tablet holds, and make a different one under the same number.
+//
+// To sync, a tablet keeps asking its peers for whatever it lacks. A question says all that the
+// asker holds, so nobody has to remember a conversation, and any message can be lost, late or
+// repeated.
+import ./atlas { Atlas }
+import ./edits { Edit, act_for }
+import ./estate { Estate }
+import ./journal { Flash }
+import ./log { Entry, Log, TabletId, Tally }
+
+pub type Message = question(Tally) | answer(List<Frozen<Entry>>)
+
+// How many entries fit in an answer. The asker gets the rest by asking again.
+const entries_per_answer = 8
+
+// What a tablet has in memory, all of which is lost in a crash.
+pub type Tablet {
+  id: TabletId,
+  estate: Frozen<Estate>,
+  pub readonly log: Log,
+  drawn: Frozen<Atlas>? = none,  // the map, if it has been worked out since the log last grew
+}
+
+pub fn Tablet.start(id: TabletId, take estate: Frozen<Estate>, edit flash: Flash) -> Tablet {
+  var log = Log(estate.tablets.size)
+
+  // allow(slow-guard): the check only loops over the crew.
+  for entry in take flash.recover() { log.add(Frozen.of(entry)) }
+  Tablet { id, estate, log }
+}
+
+pub fn Tablet.atlas(edit self) -> Frozen<Atlas> {
+  if @drawn is some(atlas) { return atlas }
+  atlas = Frozen.of(Atlas.of(@estate, @log))
+  @drawn = atlas
+  atlas
+}
+
+// Carries out the forester's edit. If this returns, the edit is confirmed.
+pub fn Tablet.make(edit self, change: Edit, edit flash: Flash) -> Frozen<Entry> {
+  claim if succeeds { @log.holds(result) }
+
+  act = act_for(@atlas(), change)
+  entry = Frozen.of(Entry { author: @id, seen: @log.tally(), act })
+  @keep(entry, edit flash)
+  entry
+}
+
+pub fn Tablet.question(self) -> Message { :question(@log.tally()) }
+
+// Returns the reply, if there is one.
+pub fn Tablet.receive(edit self, message: Message, edit flash: Flash) -> Message? {
+  match message {
+    :question(tally) => {
+      var missing = @log.after(tally)
+      missing.truncate(entries_per_answer)
+      if missing.is_empty() { none } else { :answer(missing) }
+    }
+    :answer(entries) => {
+      // An entry that's already here is skipped. One that's too early will be asked for again.
+      for entry in entries {
+        if @log.is_ready_for(entry) { @keep(entry, edit flash) }
+      }
+
+      none
+    }
+  }
+}
+
+fn Tablet.keep(edit self, entry: Frozen<Entry>, edit flash: Flash) {
+  claim before Log.add(_, _) { Flash.save returned _ }
+
+  flash.save(entry)
+  @log.add(entry)  // allow(slow-guard): the check only loops over the crew.
+  @drawn = none
+}
