@@ -50,12 +50,18 @@ fn stand_name(estate: Estate, layers: Layers, cells: [Cell]) -> Text {
   for cell in cells { sources.extend(layers.top[cell]) }
 
   shapes = sources.keys().sorted_by(shape => (shape.entry, shape.piece))
-  name = shapes.map(shape => shape_name(estate, layers, shape)).join("+")
-  if is_whole_overlap(layers, shapes, cells) {
-    name
-  } else {
-    "{name}@{survey.grid.cell_name(cells[0])}"
-  }
+
+  // A combination that made no difference to this stand doesn't rename it.
+  pieces = shapes.filter(shape => not layers.history[shape.entry].is_combination())
+  if is_whole_overlap(layers, pieces, cells) { return joined_names(estate, layers, pieces) }
+
+  name = joined_names(estate, layers, shapes)
+  if is_whole_overlap(layers, shapes, cells) { return name }
+  "{name}@{survey.grid.cell_name(cells[0])}"
+}
+
+fn joined_names(estate: Estate, layers: Layers, shapes: [Shape]) -> Text {
+  shapes.map(shape => shape_name(estate, layers, shape)).join("+")
 }
 
 pub fn drawing_of(layers: Layers, shape: Shape) -> read Drawing {
@@ -74,7 +80,8 @@ fn is_exactly(layers: Layers, shape: Shape, cells: [Cell]) -> Bool {
 
 // Whether the cells are just those that all of these shapes have in common.
 fn is_whole_overlap(layers: Layers, shapes: [Shape], cells: [Cell]) -> Bool {
-  cells.all(cell => shapes.all(shape => covers(layers, shape, cell)))
+  not shapes.is_empty()
+    and cells.all(cell => shapes.all(shape => covers(layers, shape, cell)))
     and cells.size == drawing_of(layers, shapes[0]).piece
       .count((cell, _) => { shapes.all(shape => covers(layers, shape, cell)) })
 }

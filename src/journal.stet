@@ -9,7 +9,7 @@ pub data PowerCut {}
 
 // How a write ends if the power fails during it.
 pub data Tear {
-  at: u32,             // how many bytes are written, modulo one more than there are
+  unwritten: Size,     // how many bytes are missed, modulo one more than there are
   leaves_zeros: Bool,  // whether the rest of the space is left holding zeros
 }
 
@@ -26,7 +26,7 @@ fn Flash.write(edit self, record: [u8]) {
     return
   }
 
-  written = Int(tear.at) % (record.size + 1)
+  written = record.size - tear.unwritten % (record.size + 1)
   @contents.extend(record[..written])
   if tear.leaves_zeros { @contents.grow_by(record.size - written, 0) }
   fail PowerCut {}

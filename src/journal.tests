@@ -10,7 +10,7 @@ test "a power cut at any byte keeps the earlier entries, and later ones can foll
 
   var flash = Flash()
   flash.save(first)
-  flash.fail_next_write(Tear { at: u32(at), leaves_zeros })
+  flash.fail_next_write(Tear { unwritten: header_size + body.size - at, leaves_zeros })
   expect flash.save(torn) fails PowerCut {}
 
   // The record is whole if all of it was written, or if zeros were all that was left to write.

@@ -38,7 +38,7 @@ test "answers can be repeated or early, and what they bring survives a crash" {
 
 test "an edit that wasn't saved is never sent" {
   var ann = Device(0)
-  ann.flash.fail_next_write(Tear { at: 5, leaves_zeros: false })
+  ann.flash.fail_next_write(Tear { unwritten: 5, leaves_zeros: false })
   expect ann.make(:split(:named("A"), [0])) fails PowerCut {}
   expect ann.hear(:question([0, 0])) is none
 
