@@ -1,0 +1,54 @@
+// Makes up edits that a forester could make on the map that they see.
+import random
+import ./atlas { Atlas }
+import ./edits { Edit }
+import ./grid { Cell }
+
+pub fn random_edit(atlas: Atlas, edit rng: random.Rng) -> Edit {
+  cell = Size(rng.below(atlas.stands.owner.size))
+  chosen = match rng.below(8) {
+    0..=2 => random_split(atlas, cell, edit rng)
+    3..=5 => random_combination(atlas, cell, edit rng)
+    else => none
+  }
+
+  // Work is possible even where there's nothing to split or to combine with.
+  chosen
+    else :treat(if rng.chance(0.5) { :planting } else { :thinning }, :named(name_at(atlas, cell)))
+}
+
+fn name_at(atlas: Atlas, cell: Cell) -> Str { atlas.names[atlas.stands.owner[cell]] }
+
+// Cuts straight across the stand, or now and then cuts out a rectangle.
+fn random_split(atlas: Atlas, cell: Cell, edit rng: random.Rng) -> Edit? {
+  grid = atlas.stands.grid
+  cells = atlas.stands.cells[atlas.stands.owner[cell]]
+  corner = cells[rng.below(cells.size)]
+  box = Set.of(grid.rectangle(cell, corner))
+  marked = match rng.below(5) {
+    0 | 1 => cells.filter(other => other % grid.width <= cell % grid.width)
+    2 | 3 => cells.filter(other => other / grid.width <= cell / grid.width)
+    else => cells.filter(other => box.has(other))
+  }
+
+  if marked.size == cells.size { return none }
+  :split(:named(name_at(atlas, cell)), marked)
+}
+
+// Combines the stand with one or two of its neighbors.
+fn random_combination(atlas: Atlas, cell: Cell, edit rng: random.Rng) -> Edit? {
+  stands = atlas.stands
+  stand = stands.owner[cell]
+  var neighbors = Set<Int>()
+  for inside in stands.cells[stand] {
+    for other in stands.grid.neighbors(inside) {
+      if stands.owner[other] != stand { neighbors.add(stands.owner[other]) }
+    }
+  }
+
+  if neighbors.is_empty() { return none }
+  count: Size = if rng.chance(0.25) { 2 } else { 1 }
+  var chosen = rng.sample(neighbors.keys(), count)
+  chosen.insert(0, stand)
+  :combine(chosen.map(each => :named(atlas.names[each])))
+}
