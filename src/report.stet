@@ -1,0 +1,107 @@
+// Puts a tablet's map and records into words.
+import unicode
+import ./atlas { Atlas, drawing_of, shape_name }
+import ./estate { Estate }
+import ./grid { Cell, letters }
+import ./log { Entry, Treatment }
+import ./picture { legend, picture }
+import ./records { Ground, ancestry }
+
+// What an entry did, as in "ann split A".
+pub fn describe(estate: Estate, entry: Entry) -> Text {
+  author = estate.tablets[entry.author]
+  match entry.act {
+    :work(work) => "{author} {work.treatment.done} {work.stand}"
+    :drawing(drawing) => {
+      verb = if entry.is_combination() { "combined" } else { "split" }
+      "{author} {verb} {drawing.replaces.join(", ")}"
+    }
+  }
+}
+
+// The same, with the entry's name and what came of it.
+pub fn confirmation(estate: Estate, entry: Entry) -> Text {
+  name = estate.entry_name(entry)
+  outcome = match entry.act {
+    :work(work) => " ({work.cells.size.with_noun("cell", "cells")})"
+    :drawing(_) if entry.is_combination() => " into {name}"
+    :drawing(drawing) => {
+      pieces = List.filled_by(drawing.piece_sizes.size, piece => name + letters(Size(piece)))
+      " into {pieces.join(", ")}"
+    }
+  }
+
+  "{name}: {describe(estate, entry)}{outcome}"
+}
+
+// The map, then each stand's treated area, work and ancestry, and then what couldn't be combined.
+pub fn report(estate: Estate, atlas: Atlas) -> Text {
+  ground = Ground.of(atlas.layers.history, estate.grid().size())
+  var text = "{picture(atlas.stands, ground)}{legend}\n"
+  for stand, cells in atlas.stands.cells {
+    text.add("\n{stand + 1}. {atlas.names[stand]}: {areas(ground, cells)}\n")
+    for line in past(estate, atlas, ground, cells).lines() { text.add("   {line}\n") }
+  }
+
+  notes = refusal_notes(estate, atlas)
+  if not notes.is_empty() { text.add("\n{notes.join("\n")}\n") }
+  text
+}
+
+fn areas(ground: Ground, cells: [Cell]) -> Text {
+  treated = ground.treated_area(cells, Treatment.all)
+  summary = "{cells.size.with_noun("cell", "cells")}, {treated} treated"
+  if treated == 0 { return summary }
+
+  kinds = Treatment.all.map(kind => "{ground.treated_area(cells, [kind])} {kind.done}")
+  "{summary} ({kinds.join(", ")})"
+}
+
+// A table with a row for each job and each ancestor, and how many of these cells it covered.
+fn past(estate: Estate, atlas: Atlas, ground: Ground, cells: [Cell]) -> Text {
+  var rows = List<List<Text>>()
+  for job in ground.jobs(cells) {
+    entry = ground.history[job.of]
+    rows.push([
+      "work",
+      estate.entry_name(entry),
+      "{job.cells} of {cells.size}",
+      describe(estate, entry),
+    ])
+  }
+
+  for ancestor in ancestry(estate, atlas, cells) {
+    share = "{ancestor.cells} of {cells.size}"
+    rows.push(match ancestor.of {
+      :drawn(shape) => [
+        "from",
+        shape_name(estate, atlas.layers, shape),
+        share,
+        describe(estate, atlas.layers.history[shape.entry]),
+      ]
+      :surveyed(stand) => ["from", estate.survey_names[stand], share, "surveyed"]
+    })
+  }
+
+  unicode.format_table(rows, [:left, :left, :right])
+}
+
+// Tells a forester why their combination didn't wholly happen.
+fn refusal_notes(estate: Estate, atlas: Atlas) -> List<Text> {
+  layers = atlas.layers
+  var notes = Map<(Size, Int, Int), Text>()
+  for refusal in atlas.refusals {
+    near = atlas.stands.owner[refusal.near]
+    far = atlas.stands.owner[refusal.far]
+    (first, second) = (min(near, far), max(near, far))
+    for shape in layers.top[refusal.near] {
+      combination = layers.history[shape.entry]
+      if not combination.is_combination() or not layers.top[refusal.far].has(shape) { continue }
+
+      split = estate.entry_name(layers.history[refusal.split])
+      notes[(shape.entry, first, second)] = "The combination {estate.entry_name(combination)} would join stands {first + 1} and {second + 1}, but the split {split} keeps them apart."
+    }
+  }
+
+  notes.entry_list().sorted_by(note => note.key).map(note => note.value)
+}

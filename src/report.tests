@@ -1,0 +1,49 @@
+import ./crew { Crew }
+import ./sketches { estate_of }
+
+test "each edit is confirmed, and the report follows a split that met a combination" {
+  var crew = Crew(Frozen.of(estate_of(["ann", "bo"], "AAB AAB AAB")), 1)
+  entries = [
+    crew.make(0, :split(:named("A"), [0, 1])),
+    crew.make(0, :treat(:planting, :named("ann1b"))),
+    crew.make(1, :combine([:named("A"), :named("B")])),
+    crew.make(1, :treat(:thinning, :named("bo1"))),
+  ]
+  expect entries.map(entry => confirmation(crew.estate, entry)) == [
+    "ann1: ann split A into ann1a, ann1b",
+    "ann2: ann planted ann1b (4 cells)",
+    "bo1: bo combined A, B into bo1",
+    "bo2: bo thinned bo1 (9 cells)",
+  ]
+
+  _ = crew.sync([0, 1])
+  atlas = crew.atlas(0)
+  expect report(crew.estate, atlas) == """
+        a   b   c
+      ┌───────┬───┐
+    1 │1/   / │2/ │
+      ├───────┘   │
+    2 │ *   *   / │
+      │           │
+    3 │ *   *   / │
+      └───────────┘
+    ^ planted   / thinned   * both   . untreated
+
+    1. ann1a: 2 cells, 2 treated (0 planted, 2 thinned)
+       work  bo2    2 of 2  bo thinned bo1
+       from  bo1    2 of 2  bo combined A, B
+       from  ann1a  2 of 2  ann split A
+       from  A      2 of 2  surveyed
+
+    2. ann1b+bo1@c1: 7 cells, 7 treated (4 planted, 7 thinned)
+       work  bo2    7 of 7  bo thinned bo1
+       work  ann2   4 of 7  ann planted ann1b
+       from  bo1    7 of 7  bo combined A, B
+       from  ann1b  4 of 7  ann split A
+       from  A      4 of 7  surveyed
+       from  B      3 of 7  surveyed
+
+    The combination bo1 would join stands 1 and 2, but the split ann1 keeps them apart.
+
+    """
+}
