@@ -1,5 +1,5 @@
 // What every tablet is given before it goes out: who is in the crew, and the first survey.
-import ./grid { Grid }
+import ./grid { Cell, Grid }
 import ./log { Entry }
 import ./patches { Patches }
 
@@ -18,7 +18,8 @@ pub type Estate {
   pub readonly survey_names: List<SurveyName>,
 }
 
-pub data DisconnectedStand { name: Text }
+// `stray` is a cell that's cut off from the first cell of its stand.
+pub data DisconnectedStand { stray: Cell }
 
 // `stand_at` has the name of each cell's stand.
 pub fn Estate.new(take tablets: List<TabletName>, grid: Grid, stand_at: [SurveyName]) -> Estate {
@@ -28,8 +29,8 @@ pub fn Estate.new(take tablets: List<TabletName>, grid: Grid, stand_at: [SurveyN
   survey = Patches.of(grid, labels)
   survey_names = survey.cells.map(cells => stand_at[cells[0]])
   var named = Set<Text>()
-  for name in survey_names {
-    if named.has(name) { fail DisconnectedStand { name } }
+  for stand, name in survey_names {
+    if named.has(name) { fail DisconnectedStand { stray: survey.cells[stand][0] } }
     named.add(name)
   }
 

@@ -1,0 +1,53 @@
+const opening = "tablets ann bo cy\nrow A A B\nrow A A B\n"
+
+fn step(line: Str) -> Step { parse(opening + line).steps[0].1 }
+
+fn complaint(text: Str) -> Text {
+  _ = parse(text) catch e { return "{e.number}: {e.reason}" }
+  "none"
+}
+
+test "each kind of line" {
+  expect step("bo: split A b2:a2 b1  # a comment") == :make(1, :split(:named("A"), [3, 4, 1]))
+  expect step("ann: combine A @c2") == :make(0, :combine([:named("A"), :at(5)]))
+  expect step("ann: plant a+b@c1") == :make(0, :treat(:planting, :named("a+b@c1")))
+  expect step("cy: crash during thin B") == :crash(2, :treat(:thinning, :named("B")))
+  expect step("cy: crash") == :crash(2, none)
+  expect step("\r\n\tcy:\tshow\r\n") == :show(2)
+  expect step("faults crash 5% loss 99") == :faults(Faults { loss: 99, crash: 5 })
+  expect step("sync") == :sync([0, 1, 2], none)
+  expect step("sync cy ann for 3") == :sync([2, 0], 3)
+}
+
+test "a mistake in the crew or the survey" {
+  expect complaint("# nothing") == "1: the script is empty"
+  expect complaint("row A").starts_with("1: a script begins with its crew")
+  expect complaint("tablets ann1").starts_with("1: a tablet's name is")
+  expect complaint("tablets a a") == "1: there are two tablets called a"
+  expect complaint("tablets a\nsync").starts_with("1: the survey has to follow")
+  expect complaint("tablets a\nrow").starts_with("2: rows need")
+  expect complaint("tablets a\nrow A\n\nrow A A").starts_with("4: rows need")
+  expect complaint("tablets a\nrow a1").starts_with("2: a stand's name is")
+  expect complaint("tablets a\nrow A\nrow B\nrow A") == "4: the stand A isn't connected"
+}
+
+test "a mistake in a step" {
+  (line, reason) = each(
+    ("dee: show", "there's no tablet called dee"),
+    ("ann:", "expected split STAND"),
+    ("ann: split A", "expected split STAND"),
+    ("ann: crash during", "expected split STAND"),
+    ("ann: split A a1:d1", "\"d1\" isn't a cell from a1 to c2"),
+    ("ann: plant @", "\"\" isn't a cell"),
+    ("ann show", "expected faults"),
+    ("faults loss 100", "loss needs a percentage"),
+    ("faults loss", "loss needs a percentage"),
+    ("faults rain 5", "the faults are"),
+    ("sync ann", "a sync needs two"),
+    ("sync ann bo ann", "a sync needs two"),
+    ("sync for -1", "-1 isn't a count"),
+    ("sync for 99999999999999999999", "99999999999999999999 isn't a count"),
+    ("tablets dee", "the crew and the survey belong at the top"),
+  )
+  expect complaint(opening + line).starts_with("4: {reason}")
+}
