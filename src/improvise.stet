@@ -1,8 +1,21 @@
-// Makes up edits that a forester could make on the map that they see.
+// Makes up fieldwork: edits that fit the map a forester sees, with crashes and brief meetings.
 import random
 import ./atlas { Atlas }
+import ./crew { Crew }
 import ./edits { Edit }
 import ./grid { Cell }
+import ./script { Step }
+
+pub fn random_step(edit crew: Crew, edit rng: random.Rng) -> Step {
+  everyone = crew.everyone()
+  id = everyone[rng.below(everyone.size)]
+  match rng.below(20) {
+    0..=5 if everyone.size > 1 => :sync(rng.sample(everyone, 2), Size(rng.between(1, 20)))
+    6 => :crash(id, none)
+    7 => :crash(id, random_edit(crew.atlas(id), edit rng))
+    else => :make(id, random_edit(crew.atlas(id), edit rng))
+  }
+}
 
 pub fn random_edit(atlas: Atlas, edit rng: random.Rng) -> Edit {
   cell = Size(rng.below(atlas.stands.owner.size))

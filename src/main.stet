@@ -8,7 +8,7 @@ import ./script { BadLine, parse }
 // Plays a script in which foresters redraw stands offline, and their tablets sync and crash.
 data Options {
   script: cli.File?,  // the script, or standard input if there's none
-  seed: Int = 1,      // decides every fault, so the same seed gives the same run
+  seed: Int = 1,      // decides every fault and improvised step
 }
 
 Options is cli.Cli { script as "SCRIPT" }

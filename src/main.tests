@@ -63,3 +63,18 @@ test "a damaged script is played or refused, without a panic" (position: u16, ne
   if new_byte is some(byte) { input[index] = byte } else { input.truncate(index) }
   play(parse(input.utf8_lossy()), 1, _ => {}) catch BadLine(bad) { expect bad.number >= 1 }
 }
+
+test "after an improvised season and a sync, every tablet prints the same report" with scenarios {
+  crew = each("ann", "ann bo cy")
+  shows = crew.words().map(name => "{name}: show\n").join("")
+  script =
+    "tablets {crew}\nrow A A A B\nrow A A A B\nfaults loss 40 crash 20\nimprovise 80\nsync\n{shows}"
+  with_tool(() => {
+    result = run_command("--seed {each(0..5)}", input: script)
+    reports = result.stdout.split_text("The map on ")
+      .list()[1..]
+      .map(report => copy (report.cut('\'').1 else "").trim())
+    expect result.exit_code == 0 and reports.size == crew.words().count()
+    expect reports.all(report => report == reports[0] and report.contains("surveyed"))
+  })
+}

@@ -1,5 +1,7 @@
 // Carries out a script on a simulated crew, and tells what happens.
+import random
 import ./crew { Crew, Traffic }
+import ./improvise { random_step }
 import ./log { TabletId }
 import ./report { confirmation, report }
 import ./script { BadLine, Script, Step }
@@ -7,8 +9,11 @@ import ./script { BadLine, Script, Step }
 // Stops at the first edit that a tablet refuses, since later lines would rely on it.
 pub fn play<E>(script: Script, seed: Int, say: fn(Str) fails E) {
   var crew = Crew(Frozen.of(script.estate), seed)
+
+  // This is separate from the crew's generator, which only decides faults.
+  var rng = random.stream(seed, 1)
   for (number, step) in script.steps {
-    said = perform(edit crew, step) catch mistake {
+    said = perform(edit crew, step, edit rng) catch mistake {
       fail BadLine { number, reason: mistake.message() }
     }
 
@@ -17,7 +22,7 @@ pub fn play<E>(script: Script, seed: Int, say: fn(Str) fails E) {
 }
 
 // Returns the lines to print.
-fn perform(edit crew: Crew, step: Step) -> Text {
+fn perform(edit crew: Crew, step: Step, edit rng: random.Rng) -> Text {
   match step {
     :make(id, change) => {
       entry = crew.make(id, change)
@@ -43,6 +48,15 @@ fn perform(edit crew: Crew, step: Step) -> Text {
     :sync(group, max_ticks) => {
       traffic = crew.sync(group, max_ticks)
       "{sync_summary(crew, group, traffic)}\n"
+    }
+    :improvise(count) => {
+      var said = ""
+      for _ in 0..count {
+        next = random_step(edit crew, edit rng)
+        said.add(perform(edit crew, next, edit rng))
+      }
+
+      said
     }
   }
 }

@@ -11,6 +11,7 @@ pub type Step =
   | show(TabletId)
   | faults(Faults)
   | sync(group: List<TabletId>, max_ticks: Size?)
+  | improvise(steps: Size)
 
 pub data Script { estate: Estate, steps: List<(Int, Step)> }  // Each step has its line's number.
 
@@ -111,8 +112,10 @@ fn parse_step(estate: Estate, words: [Text]) -> Step {
   match words {
     ["faults", ..] => :faults(parse_faults(words[1..]))
     ["sync", ..] => parse_sync(estate, words[1..])
+    ["improvise", count] => :improvise(parse_count(count))
     ["tablets" | "row", ..] => fail unreadable("the crew and the survey belong at the top")
-    else => fail unreadable("expected faults, sync, or a tablet's name and a colon")
+    else =>
+      fail unreadable("expected faults, sync, improvise COUNT, or a tablet's name and a colon")
   }
 }
 

@@ -15,6 +15,7 @@ test "each kind of line" {
   expect step("cy: crash") == :crash(2, none)
   expect step("\r\n\tcy:\tshow\r\n") == :show(2)
   expect step("faults crash 5% loss 99") == :faults(Faults { loss: 99, crash: 5 })
+  expect step("improvise 40") == :improvise(40)
   expect step("sync") == :sync([0, 1, 2], none)
   expect step("sync cy ann for 3") == :sync([2, 0], 3)
 }
