@@ -19,9 +19,9 @@ pub fn random_step(edit crew: Crew, edit rng: random.Rng) -> Step {
 
 pub fn random_edit(atlas: Atlas, edit rng: random.Rng) -> Edit {
   cell = Size(rng.below(atlas.stands.owner.size))
-  chosen = match rng.below(8) {
-    0..=2 => random_split(atlas, cell, edit rng)
-    3..=5 => random_combination(atlas, cell, edit rng)
+  chosen = match rng.below(10) {
+    0..=4 => random_split(atlas, cell, edit rng)
+    5..=7 => random_combination(atlas, cell, edit rng)
     else => none
   }
 
