@@ -86,22 +86,30 @@ fn past(estate: Estate, atlas: Atlas, ground: Ground, cells: [Cell]) -> Text {
   unicode.format_table(rows, [:left, :left, :right])
 }
 
+// The stands that one combination failed to join, and the splits that stopped it.
+type Shortfall { stands: Set<Int> = Set(), splits: Set<Size> = Set() }
+
 // Tells a forester why their combination didn't wholly happen.
 fn refusal_notes(estate: Estate, atlas: Atlas) -> List<Text> {
   layers = atlas.layers
-  var notes = Map<(Size, Int, Int), Text>()
+  var shortfalls = Map<Size, Shortfall>()
   for refusal in atlas.refusals {
-    near = atlas.stands.owner[refusal.near]
-    far = atlas.stands.owner[refusal.far]
-    (first, second) = (min(near, far), max(near, far))
     for shape in layers.top[refusal.near] {
-      combination = layers.history[shape.entry]
-      if not combination.is_combination() or not layers.top[refusal.far].has(shape) { continue }
-
-      split = estate.entry_name(layers.history[refusal.split])
-      notes[(shape.entry, first, second)] = "The combination {estate.entry_name(combination)} would join stands {first + 1} and {second + 1}, but the split {split} keeps them apart."
+      if layers.history[shape.entry].is_combination() and layers.top[refusal.far].has(shape) {
+        edit shortfall = shortfalls.get_or_insert(shape.entry, Shortfall {})
+        shortfall.stands.add(atlas.stands.owner[refusal.near])
+        shortfall.stands.add(atlas.stands.owner[refusal.far])
+        shortfall.splits.add(refusal.split)
+      }
     }
   }
 
-  notes.entry_list().sorted_by(note => note.key).map(note => note.value)
+  shortfalls.entry_list().sorted_by(each => each.key).map(each => {
+    combination = estate.entry_name(layers.history[each.key])
+    stands = each.value.stands.keys().sorted().map(stand => "{stand + 1}")
+    splits =
+      each.value.splits.keys().sorted().map(split => estate.entry_name(layers.history[split]))
+    "The combination {combination} couldn't join stands {stands.join(", ")}"
+      + " across the boundary of {splits.join(" or ")}."
+  })
 }

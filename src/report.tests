@@ -43,7 +43,7 @@ test "each edit is confirmed, and the report follows a split that met a combinat
        from  A      4 of 7  surveyed
        from  B      3 of 7  surveyed
 
-    The combination bo1 would join stands 1 and 2, but the split ann1 keeps them apart.
+    The combination bo1 couldn't join stands 1, 2 across the boundary of ann1.
 
     """
 }
