@@ -24,6 +24,7 @@ pub type Tablet {
   pub readonly log: Log,
   drawn: Frozen<Atlas>? = none,  // the map, if it has been worked out since the log last grew
 }
+  claim if @drawn is some(atlas) { identical(atlas.layers.history, @log.history()) }
 
 pub fn Tablet.start(id: TabletId, take estate: Frozen<Estate>, edit flash: Flash) -> Tablet {
   var log = Log(estate.tablets.size)
@@ -34,6 +35,9 @@ pub fn Tablet.start(id: TabletId, take estate: Frozen<Estate>, edit flash: Flash
 }
 
 pub fn Tablet.atlas(edit self) -> Frozen<Atlas> {
+  // The map is never out of date.
+  claim identical(result.layers.history, @log.history()) and identical(@log, old @log)
+
   if @drawn is some(atlas) { return atlas }
   atlas = Frozen.of(Atlas.of(@estate, @log))
   @drawn = atlas
@@ -42,6 +46,7 @@ pub fn Tablet.atlas(edit self) -> Frozen<Atlas> {
 
 // Carries out the forester's edit. If this returns, the edit is confirmed.
 pub fn Tablet.make(edit self, change: Edit, edit flash: Flash) -> Frozen<Entry> {
+  claim before Log.add(_, added) { Flash.save(_, added) returned _ }
   claim if succeeds { @log.holds(result) }
 
   act = act_for(@atlas(), change)
@@ -54,6 +59,8 @@ pub fn Tablet.question(self) -> Message { :question(@log.tally()) }
 
 // Returns the reply, if there is one.
 pub fn Tablet.receive(edit self, message: Message, edit flash: Flash) -> Message? {
+  claim before Log.add(_, added) { Flash.save(_, added) returned _ }
+
   match message {
     :question(tally) => {
       var missing = @log.after(tally)
@@ -72,8 +79,6 @@ pub fn Tablet.receive(edit self, message: Message, edit flash: Flash) -> Message
 }
 
 fn Tablet.keep(edit self, entry: Frozen<Entry>, edit flash: Flash) {
-  claim before Log.add(_, _) { Flash.save returned _ }
-
   flash.save(entry)
   @log.add(entry)  // allow(slow-guard): the check only loops over the crew.
   @drawn = none
