@@ -50,10 +50,11 @@ pub fn report(estate: Estate, atlas: Atlas) -> Text {
 
 fn areas(ground: Ground, cells: [Cell]) -> Text {
   treated = ground.treated_area(cells, Treatment.all)
-  summary = "{cells.size.with_noun("cell", "cells")}, {treated} treated"
+  summary = "{cells.size.with_noun("cell", "cells")}, {treated.with_commas()} treated"
   if treated == 0 { return summary }
 
-  kinds = Treatment.all.map(kind => "{ground.treated_area(cells, [kind])} {kind.done}")
+  kinds =
+    Treatment.all.map(kind => "{ground.treated_area(cells, [kind]).with_commas()} {kind.done}")
   "{summary} ({kinds.join(", ")})"
 }
 
@@ -65,13 +66,13 @@ fn past(estate: Estate, atlas: Atlas, ground: Ground, cells: [Cell]) -> Text {
     rows.push([
       "work",
       estate.entry_name(entry),
-      "{job.cells} of {cells.size}",
+      fraction(job.cells, cells.size),
       describe(estate, entry),
     ])
   }
 
   for ancestor in ancestry(estate, atlas, cells) {
-    share = "{ancestor.cells} of {cells.size}"
+    share = fraction(ancestor.cells, cells.size)
     rows.push(match ancestor.of {
       :drawn(shape) => [
         "from",
@@ -85,6 +86,8 @@ fn past(estate: Estate, atlas: Atlas, ground: Ground, cells: [Cell]) -> Text {
 
   unicode.format_table(rows, [:left, :left, :right])
 }
+
+fn fraction(part: Size, whole: Size) -> Text { "{part.with_commas()} of {whole.with_commas()}" }
 
 // The stands that one combination failed to join, and the splits that stopped it.
 type Shortfall { stands: Set<Int> = Set(), splits: Set<Size> = Set() }

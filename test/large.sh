@@ -1,0 +1,56 @@
+#!/bin/sh
+# Runs the built program, $PROGRAM, on large maps, a long season and the worst radio.
+set -eu
+
+# Prints a square survey with this many cells a side, in square stands of the second size.
+survey() {
+  awk -v side="$1" -v stand="$2" 'BEGIN {
+    for (y = 0; y < side; y++) {
+      printf "row"
+      for (x = 0; x < side; x++) printf " S%dx%d", y / stand, x / stand
+      print ""
+    }
+  }'
+}
+
+# Plays the script, ending with a sync. Both tablets have to show the same stands, with this many
+# cells in all.
+check() {
+  cp script both
+  printf 'sync\nann: show\nbo: show\n' >> both
+  "$PROGRAM" both > out
+  awk '/^The map on / { report = $4 ~ /^ann/ ? "ann" : "bo"; next } report { print > report }' out
+  sed '/^$/d' ann > ann.lines
+  sed '/^$/d' bo | cmp - ann.lines
+  cells=$(awk '/^[0-9]+\. / { gsub(",", "", $3); total += $3 } END { print total }' ann)
+  [ "$cells" = "$1" ] || { echo "expected $1 cells, but the stands have $cells"; exit 1; }
+}
+
+# A million cells, with competing splits and a combination.
+{
+  echo 'tablets ann bo cy'
+  survey 1000 500
+  echo 'ann: split S0x0 a1:cv500'
+  echo 'bo: split S0x0 a1:sf100'
+  echo 'cy: combine S0x0 S0x1 S1x0 S1x1'
+} > script
+check 1000000
+[ "$(grep -c '^[0-9]*\. ' ann)" = 4 ]
+
+# A long season.
+{
+  echo 'tablets ann bo cy dee eve'
+  survey 50 10
+  echo 'faults loss 30 delay 30 repeat 10 crash 5'
+  echo 'improvise 1000'
+} > script
+check 2500
+
+# Nearly everything goes wrong, but a sync still ends.
+{
+  echo 'tablets ann bo'
+  survey 4 2
+  echo 'improvise 20'
+  echo 'faults loss 99 delay 99 repeat 99 crash 99'
+} > script
+check 16
