@@ -22,7 +22,11 @@ pub fn Atlas.of(estate: Estate, log: Log) -> Atlas {
 
   layers = Layers.of(log.history(), estate.grid().size())
   merged = merge(estate.survey, layers)
-  names = merged.stands.cells.map(cells => stand_name(estate, layers, cells))
+  var shape_cells = ShapeCells(), names = List<Text>()
+  for cells in merged.stands.cells {
+    names.push(stand_name(estate, layers, cells, edit shape_cells))
+  }
+
   Atlas { layers, stands: merged.stands, names, refusals: merged.refusals }
 }
 
@@ -34,7 +38,7 @@ pub fn shape_name(estate: Estate, layers: Layers, shape: Shape) -> Text {
 
 // A shape that someone drew or surveyed keeps its name. A stand that nobody drew is named for the
 // shapes that it came from, and if those don't say which ground it is, for its first cell too.
-fn stand_name(estate: Estate, layers: Layers, cells: [Cell]) -> Text {
+fn stand_name(estate: Estate, layers: Layers, cells: [Cell], edit shape_cells: ShapeCells) -> Text {
   if layers.over[cells[0]].first_where(shape => is_exactly(layers, shape, cells)) is some(shape) {
     return shape_name(estate, layers, shape)
   }
@@ -53,10 +57,12 @@ fn stand_name(estate: Estate, layers: Layers, cells: [Cell]) -> Text {
 
   // A combination that made no difference to this stand doesn't rename it.
   pieces = shapes.filter(shape => not layers.history[shape.entry].is_combination())
-  if is_whole_overlap(layers, pieces, cells) { return joined_names(estate, layers, pieces) }
+  if is_whole_overlap(layers, pieces, cells, edit shape_cells) {
+    return joined_names(estate, layers, pieces)
+  }
 
   name = joined_names(estate, layers, shapes)
-  if is_whole_overlap(layers, shapes, cells) { return name }
+  if is_whole_overlap(layers, shapes, cells, edit shape_cells) { return name }
   "{name}@{survey.grid.cell_name(cells[0])}"
 }
 
@@ -64,7 +70,7 @@ fn joined_names(estate: Estate, layers: Layers, shapes: [Shape]) -> Text {
   shapes.map(shape => shape_name(estate, layers, shape)).join("+")
 }
 
-pub fn drawing_of(layers: Layers, shape: Shape) -> read Drawing {
+fn drawing_of(layers: Layers, shape: Shape) -> read Drawing {
   :drawing(drawing) = layers.history[shape.entry].act else panic("only a drawing has shapes")
   drawing
 }
@@ -79,9 +85,33 @@ fn is_exactly(layers: Layers, shape: Shape, cells: [Cell]) -> Bool {
 }
 
 // Whether the cells are just those that all of these shapes have in common.
-fn is_whole_overlap(layers: Layers, shapes: [Shape], cells: [Cell]) -> Bool {
-  not shapes.is_empty()
-    and cells.all(cell => shapes.all(shape => covers(layers, shape, cell)))
-    and cells.size == drawing_of(layers, shapes[0]).piece
-      .count((cell, _) => { shapes.all(shape => covers(layers, shape, cell)) })
+fn is_whole_overlap(
+  layers: Layers,
+  shapes: [Shape],
+  cells: [Cell],
+  edit shape_cells: ShapeCells,
+) -> Bool {
+  smallest =
+    shapes.min_by(shape => drawing_of(layers, shape).piece_sizes[shape.piece]) else return false
+  if not cells.all(cell => covered_by_all(layers, shapes, cell)) { return false }
+
+  shape_cells.load(layers, smallest)
+  shape_cells.known[smallest].count(cell => covered_by_all(layers, shapes, cell)) == cells.size
+}
+
+fn covered_by_all(layers: Layers, shapes: [Shape], cell: Cell) -> Bool {
+  shapes.all(shape => covers(layers, shape, cell))
+}
+
+// The cells of the shapes that naming has needed so far. Without this, a drawing with many pieces
+// would be read through once for each stand.
+type ShapeCells { known: Map<Shape, List<Cell>> }
+
+fn ShapeCells.new() -> ShapeCells { ShapeCells { known: Map() } }
+
+fn ShapeCells.load(edit self, layers: Layers, shape: Shape) {
+  if @known.has(shape) { return }
+  for cell, piece in drawing_of(layers, shape).piece {
+    @known.get_or_insert(Shape { entry: shape.entry, piece }, []).push(cell)
+  }
 }

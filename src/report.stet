@@ -1,6 +1,6 @@
 // Puts a tablet's map and records into words.
 import unicode
-import ./atlas { Atlas, drawing_of, shape_name }
+import ./atlas { Atlas, shape_name }
 import ./estate { Estate }
 import ./grid { Cell, letters }
 import ./log { Entry, Treatment }

@@ -37,6 +37,21 @@ check() {
 check 1000000
 [ "$(grep -c '^[0-9]*\. ' ann)" = 4 ]
 
+# One forester cuts 104 columns and another 104 rows, so that every cell becomes a stand.
+{
+  echo 'tablets ann bo'
+  survey 104 104
+  printf 'ann: split S0x0'
+  for first in '' a b c; do
+    for last in a c e g i k m o q s u w y; do printf ' %s1:%s104' "$first$last" "$first$last"; done
+  done
+  printf '\nbo: split S0x0'
+  for row in $(seq 1 2 104); do printf ' a%s:cz%s' "$row" "$row"; done
+  echo
+} > script
+check 10816
+[ "$(grep -c '^[0-9]*\. ' ann)" = 10816 ]
+
 # A long season.
 {
   echo 'tablets ann bo cy dee eve'
