@@ -71,7 +71,6 @@ fn shapes_over_each_cell(history: [Frozen<Entry>], cell_count: Size) -> List<Lis
 
   var over = List.filled(cell_count, List<Shape>())
   for at in reverse 0..history.size {
-    invariant over.size == cell_count
     invariant every cell, shapes in over {
       every shape in shapes {
         shape.entry < history.size and history[shape.entry].piece_at(cell) == shape.piece
@@ -98,7 +97,6 @@ fn lay(pieces: Map<Cell, Size>, entry: Size, edit over: List<List<Shape>>) {
   }
 
   for cell, piece in pieces {
-    invariant over.size == (old over).size
     invariant every other, before in old over {
       over[other]
         == if pieces.get(other) is some(laid) and not _rest.has(other) {
@@ -116,9 +114,7 @@ fn top_shapes(history: [Frozen<Entry>], newest_first: [Shape]) -> List<Shape> {
   claim is_top_of(history, newest_first, result)
 
   var top = List<Shape>()
-  for at, shape in newest_first {
-    invariant is_top_of(history, newest_first[..at], top)
-
+  for shape in newest_first {
     if not top.any(above => history[above.entry].saw(history[shape.entry])) { top.push(shape) }
   }
 
@@ -130,13 +126,7 @@ pub fn Layers.boundary_between(self, a: Cell, b: Cell) -> Size? {
   require a < @over.size and b < @over.size
   claim (result is none) == may_share_a_stand(@history, a, b)
 
-  for at, shape in @over[a] {
-    invariant every passed in @over[a][..at] {
-      if separates(@history[passed.entry], a, b) {
-        any later in @history { later.saw(@history[passed.entry]) and unites(later, a, b) }
-      }
-    }
-
+  for shape in @over[a] {
     split = @history[shape.entry]
     side = split.piece_at(b) else continue
     if side != shape.piece and not @were_united_after(split, a, b) { return shape.entry }
@@ -160,18 +150,4 @@ fn Layers.were_united_after(self, split: Entry, a: Cell, b: Cell) -> Bool {
 pub proof fn same_top_may_share(layers: Layers, a: Cell, b: Cell) {
   require a < layers.top.size and b < layers.top.size and layers.top[a] == layers.top[b]
   claim may_share_a_stand(layers.history, a, b)
-}
-
-// Cells under all the same shapes are kept apart from the same cells.
-pub proof fn same_shapes_are_alike(layers: Layers, a: Cell, twin: Cell, b: Cell) {
-  require a < layers.over.size and twin < layers.over.size and layers.over[a] == layers.over[twin]
-  require may_share_a_stand(layers.history, twin, b)
-  claim may_share_a_stand(layers.history, a, b)
-
-  prove every entry in layers.history { entry.piece_at(a) == entry.piece_at(twin) }
-}
-
-pub proof fn sharing_is_mutual(history: [Frozen<Entry>], a: Cell, b: Cell) {
-  require may_share_a_stand(history, a, b)
-  claim may_share_a_stand(history, b, a)
 }

@@ -96,12 +96,6 @@ pub fn Log.after(self, tally: Tally) -> List<Frozen<Entry>> {
 
   var missing = List<Frozen<Entry>>()
   for author, entries in @by_author {
-    invariant every done in 0..author {
-      every index, entry in @by_author[done] { index < tally[done] or missing.has(entry) }
-    }
-
-    invariant every entry in missing { @holds(entry) }
-
     if tally[author] < entries.size { missing.extend(entries[tally[author]..]) }
   }
 

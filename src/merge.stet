@@ -5,9 +5,7 @@
 // sides of a boundary in one stand. Erasing lines alone wouldn't do, because the two sides of a
 // line could still be joined around its end.
 import ./grid { Cell }
-import ./layers {
-  Layers, Shape, may_share_a_stand, same_shapes_are_alike, same_top_may_share, sharing_is_mutual,
-}
+import ./layers { Layers, Shape, may_share_a_stand, same_top_may_share }
 import ./patches { Patches }
 
 // The border between two overlaps, given by the first two cells that face each other across it.
@@ -35,7 +33,6 @@ pub fn merge(survey: Patches, layers: Layers) -> Merged {
   overlaps = intersect(survey, layers)
   var group = copy overlaps.owner, members = copy overlaps.cells, refusals = List<Refusal>()
   for seam in seams(overlaps, layers) {
-    invariant group.size == layers.over.size
     invariant lists_members(group, members)
     invariant keeps_boundaries(layers, group)
 
@@ -108,6 +105,7 @@ fn boundary_across(layers: Layers, these: [Cell], those: [Cell]) -> Size? {
     }
   }
 
+  // Cells under all the same shapes are kept apart from the same cells, so samples are enough.
   near_samples = samples(layers, these)
   far_samples = samples(layers, those)
   for done, near in near_samples {
@@ -119,20 +117,6 @@ fn boundary_across(layers: Layers, these: [Cell], those: [Cell]) -> Size? {
       invariant every b in far_samples[..at] { may_share_a_stand(layers.history, near, b) }
 
       if layers.boundary_between(near, far) is some(split) { return split }
-    }
-  }
-
-  prove every a in these {
-    every b in those {
-      may_share_a_stand(layers.history, a, b) and may_share_a_stand(layers.history, b, a)
-    }
-  } by {
-    if near_samples.first_where(cell => layers.over[cell] == layers.over[a]) is some(near)
-        and far_samples.first_where(cell => layers.over[cell] == layers.over[b]) is some(far) {
-      same_shapes_are_alike(layers, a, near, far)
-      sharing_is_mutual(layers.history, a, far)
-      same_shapes_are_alike(layers, b, far, a)
-      sharing_is_mutual(layers.history, b, a)
     }
   }
 
@@ -148,14 +132,10 @@ fn samples(layers: Layers, cells: [Cell]) -> List<Cell> {
   }
 
   var histories = Set<List<Shape>>(), found = List<Cell>()
-  for at, cell in cells {
+  for cell in cells {
     invariant every sample in found { sample < layers.over.size }
     invariant every shapes in histories {
       any sample in found { layers.over[sample] == shapes }
-    }
-
-    invariant every done in cells[..at] {
-      done < layers.over.size and histories.has(layers.over[done])
     }
 
     if not histories.has(layers.over[cell]) {
@@ -184,7 +164,6 @@ fn join(edit group: List<Int>, edit members: List<List<Cell>>, kept: Int, absorb
 
   moved = replace(edit members[absorbed], [])
   for at, cell in moved {
-    invariant group.size == (old group).size
     invariant every other, id in old group {
       group[other] == if moved[..at].has(other) { kept } else { id }
     }

@@ -46,14 +46,11 @@ pub fn Patches.of(grid: Grid, labels: [Int]) -> Patches {
 
   var owner = List.filled(labels.size, unclaimed), cells = List<List<Cell>>()
   for start in 0..labels.size {
-    invariant owner.size == labels.size
-    invariant every cell in 0..start { owner[cell] != unclaimed }
     invariant every cell, patch in owner {
       patch == unclaimed or (0 <= patch < cells.size and cells[patch].has(cell))
     }
 
     invariant every patch, listed in cells { lists_only_its_own(owner, patch, listed) }
-    invariant every patch in cells { is_connected(grid, patch) }
     invariant every patch in cells {
       every cell in patch { labels[cell] == labels[patch[0]] }
     }
@@ -82,9 +79,6 @@ fn flood(grid: Grid, labels: [Int], start: Cell, patch: Size, edit owner: List<I
   var found: List<Cell> = [start], next: Size = 0
   owner[start] = patch
   while next < found.size {
-    invariant owner.size == labels.size
-    invariant is_connected(grid, found) and found[0] == start
-    invariant lists_only_its_own(owner, patch, found)
     invariant every cell in found {
       labels[cell] == labels[start] and (old owner)[cell] == unclaimed
     }

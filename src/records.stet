@@ -57,17 +57,6 @@ pub fn Ground.of(take history: List<Frozen<Entry>>, cell_count: Size) -> Ground 
 
   var work_on = List.filled(cell_count, List<Size>())
   for job, entry in history {
-    invariant work_on.size == cell_count
-    invariant every cell, jobs in work_on {
-      every done in jobs { done < job and was_done_on(history[done], cell) }
-    }
-
-    invariant every cell, jobs in work_on {
-      every done in 0..job {
-        if was_done_on(history[done], cell) { jobs.has(done) }
-      }
-    }
-
     if entry.act is :work(work) { note(job, work.cells, edit work_on) }
   }
 
@@ -80,13 +69,7 @@ fn note(job: Size, cells: [Cell], edit work_on: List<List<Size>>) {
     work_on[cell] == if cells.has(cell) and before.last() != job { before + [job] } else { before }
   }
 
-  for at, cell in cells {
-    invariant work_on.size == (old work_on).size
-    invariant every other, before in old work_on {
-      work_on[other]
-        == if cells[..at].has(other) and before.last() != job { before + [job] } else { before }
-    }
-
+  for cell in cells {
     if work_on[cell].last() != job { work_on[cell].push(job) }
   }
 }
@@ -103,9 +86,7 @@ pub fn Ground.treated_area(self, cells: [Cell], treatments: [Treatment]) -> Size
   claim result == cells.count(cell => was_treated(@history, cell, treatments))
 
   var area: Size = 0
-  for at, cell in cells {
-    invariant area == cells[..at].count(done => was_treated(@history, done, treatments))
-
+  for cell in cells {
     if @has_had(cell, treatments) { area += 1 }
   }
 

@@ -6,7 +6,7 @@ import ./crew { Crew, Faults }
 import ./edits { Choice, Edit }
 import ./improvise { random_edit }
 import ./log { Treatment }
-import ./records { Ancestor, Ground, ancestry }
+import ./records { Ground, ancestry }
 import ./sketches { estate_of }
 
 // `seen` has positions in the season's list of deeds. Work has one shape, and draws nothing.
