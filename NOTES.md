@@ -21,3 +21,21 @@
    share a name.
 5. Once my tablet has confirmed an edit, no crash or lost message loses it or makes it happen twice.
 6. My edit gives me just the shapes that I drew, and leaves the other stands on my map alone.
+
+## Other rules that a user would notice
+
+- Cells are connected by their sides, and not by their corners.
+- The survey is a full rectangle, and the crew and the survey can't change during a run.
+- A split ignores marked cells that are outside its stand.
+- Work covers a whole stand as the forester sees it. A cell that's treated twice counts once.
+- A stand's ancestors are all the shapes that any of its cells has been in, including those of
+  combinations that fell short. A piece doesn't descend from a stand whose ground it doesn't have.
+- If borders are equally long, the one that comes first on the map is joined first.
+- If several drawings have just the same ground as a stand, it takes the name of the last in the
+  history that all tablets agree on. So a sync can rename a stand that hasn't changed.
+- A name without `@` always means the same ground. One with `@` can mean other ground on a tablet
+  that holds other entries.
+- A refused edit stops the script. A line that can't be read stops it before anything is played.
+- Messages still in flight when a sync ends arrive when the same two tablets next sync.
+- A crash can tear the write that's under way, but flash never loses an earlier one. Nothing is kept
+  between runs.
