@@ -47,6 +47,18 @@ test "a forester can only use the stands on their own tablet" with scenarios {
   })
 }
 
+test "show prints the map of the tablet that was asked" with scenarios {
+  (tablet, heading, stands) = each(
+    ("ann", "ann's tablet, from 2 entries", "1 │1^ │2. │3. │"),
+    ("bo", "bo's tablet, from 1 entry", "1 │1.   .   . │"),
+  )
+  script = "ann: split A a1\nann: plant ann1a\nbo: combine A B\n{tablet}: show\n"
+  with_tool(() => {
+    lines = map_in(run_command("", input: opening + script).stdout).lines()
+    expect lines[0].trim() == heading and lines[4] == stands
+  })
+}
+
 test "a script that can't be read isn't started" with scenarios {
   with_tool(() => {
     expect run_command("", input: opening + "ann: plant A\ncy: show")

@@ -52,6 +52,11 @@ check 1000000
 check 10816
 [ "$(grep -c '^[0-9]*\. ' ann)" = 10816 ]
 
+# Before the sync, each has only their own cuts. So `check` does compare two tablets.
+printf 'ann: show\nbo: show\n' | cat script - | "$PROGRAM" > out
+[ "$(grep -c '^[0-9]*\. ann1[a-z]*: ' out)" = 104 ]
+[ "$(grep -c '^[0-9]*\. bo1[a-z]*: ' out)" = 104 ]
+
 # A long season.
 {
   echo 'tablets ann bo cy dee eve'
