@@ -1,0 +1,129 @@
+// A slow, plain model for the seasons to check against: a list of what each forester did and had
+// seen. It shares no logic with the code.
+import ./edits { Choice, Edit }
+import ./log { Treatment }
+
+// `seen` has positions in the season's list of deeds. Work has one shape, and draws nothing.
+pub data Deed { author: Int, seen: Set<Int>, shapes: List<Set<Int>>, work: Treatment? }
+
+// What one tablet shows: the name of each cell's stand.
+pub type View = List<Text>
+
+pub data Model { width: Int, survey: Text, deeds: List<Deed> = [] }
+
+pub fn Model.cells(self) -> List<Int> { List.filled_by(@survey.size, cell => cell) }
+
+fn Model.touch(self, a: Int, b: Int) -> Bool {
+  (a % @width - b % @width).abs() + (a / @width - b / @width).abs() == 1
+}
+
+// The cells that can be reached from `start` by steps that `may_step` allows.
+fn Model.reach(self, start: Int, may_step: fn(Int, Int) -> Bool) -> Set<Int> {
+  var found: List<Int> = [start], next = 0
+  while next < found.size {
+    for cell in 0..@survey.size {
+      if @touch(found[next], cell) and may_step(found[next], cell) { found.push_unique(cell) }
+    }
+
+    next += 1
+  }
+
+  Set.of(found)
+}
+
+fn stand_called(view: View, name: Str) -> Set<Int> {
+  Set.of(List.filled_by(view.size, cell => cell).filter(cell => view[cell] == name))
+}
+
+fn chosen(view: View, choice: Choice) -> Set<Int> {
+  match choice {
+    :named(name) => stand_called(view, name)
+    :at(cell) => stand_called(view, view[cell])
+  }
+}
+
+pub fn Model.deed(self, author: Int, take seen: Set<Int>, view: View, change: Edit) -> Deed {
+  var shapes = List<Set<Int>>(), work: Treatment? = none
+  match change {
+    :split(choice, marked) => {
+      stand = chosen(view, choice)
+      for start in stand {
+        shapes.push_unique(
+          @reach(start, (a, b) => stand.has(b) and marked.has(Size(a)) == marked.has(Size(b)))
+        )
+      }
+    }
+    :combine(choices) =>
+      shapes.push(Set.of(choices.flat_map(choice => chosen(view, choice).keys())))
+    :treat(treatment, choice) => {
+      shapes.push(chosen(view, choice))
+      work = treatment
+    }
+  }
+
+  Deed { author, seen, shapes, work }
+}
+
+// The deeds that a tablet holds, given how many it has from each forester.
+pub fn Model.known(self, tally: [Size]) -> Set<Int> {
+  var known = Set<Int>()
+  for at, deed in @deeds {
+    if @deeds[..at].count(earlier => earlier.author == deed.author) < tally[deed.author] {
+      known.add(at)
+    }
+  }
+
+  known
+}
+
+fn Deed.covers(self, cell: Int) -> Bool { @work is none and @shapes.any(shape => shape.has(cell)) }
+
+fn Deed.unites(self, a: Int, b: Int) -> Bool {
+  @work is none and @shapes.any(shape => shape.has(a) and shape.has(b))
+}
+
+fn Model.has_boundary(self, known: Set<Int>, a: Int, b: Int) -> Bool {
+  known.any(split => {
+    @deeds[split].covers(a)
+      and @deeds[split].covers(b)
+      and not @deeds[split].unites(a, b)
+      and not known.any(later => @deeds[later].seen.has(split) and @deeds[later].unites(a, b))
+  })
+}
+
+// Whether the survey or a forester has these cells together, and nobody has redrawn either since.
+fn Model.wants_together(self, known: Set<Int>, a: Int, b: Int) -> Bool {
+  redrawings = known.filter(at => @deeds[at].covers(a) or @deeds[at].covers(b))
+  if redrawings.is_empty() { return @survey[a] == @survey[b] }
+  redrawings.any(
+    at => @deeds[at].unites(a, b) and not redrawings.any(later => @deeds[later].seen.has(at))
+  )
+}
+
+pub fn Model.check_stands(self, known: Set<Int>, view: View) {
+  stands = Set.of(view).keys().map(name => stand_called(view, name))
+  for stand in stands {
+    // It's connected, by links that somebody asked for. Two stands with one name would fail here.
+    expect @reach(stand.keys()[0], (a, b) => stand.has(b) and @wants_together(known, a, b)) == stand
+    expect not stand.any(a => stand.any(b => a < b and @has_boundary(known, a, b)))
+
+    // Only a boundary may stop it from joining a neighbor that somebody wanted it to.
+    for other in stands {
+      if other != stand
+          and stand.any(a => other.any(b => @touch(a, b) and @wants_together(known, a, b))) {
+        expect stand.any(a => other.any(b => @has_boundary(known, a, b)))
+      }
+    }
+  }
+}
+
+// The forester gets the shapes that they drew, and every other stand keeps its ground and its name.
+pub fn check_own_edit(deed: Deed, before: View, after: View) {
+  for cell, name in after {
+    if deed.covers(cell) {
+      expect deed.shapes.has(stand_called(after, name))
+    } else {
+      expect name == before[cell]
+    }
+  }
+}
