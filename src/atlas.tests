@@ -31,3 +31,14 @@ test "a stand whose combination was refused gets its old name back" {
   entries = [sketch(0, [0, 0], "01 .."), sketch(0, [1, 0], "0. 00"), sketch(1, [1, 0], ".0 00")]
   expect names("AA BB", entries) == ["ann2", "ann1b"]
 }
+
+test "a stand isn't named for an overlap that only has the same size" {
+  // ann1a and bo1a share a1 and c1, and cy's combination joins c1 to d1.
+  var log = Log(3)
+  for author, picture in ["010. 000.", "000. 111.", "0000 000."] {
+    log.add(sketch(author, [0, 0, 0], picture))
+  }
+
+  atlas = Atlas.of(estate_of(["ann", "bo", "cy"], "AAAB AAAC"), log)
+  expect atlas.stands.cells[2] == [2, 3] and atlas.names[2] == "ann1a+bo1a+cy1@c1"
+}

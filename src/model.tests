@@ -4,12 +4,15 @@ import ./edits { Choice, Edit }
 import ./log { Treatment }
 
 // `seen` has positions in the season's list of deeds. Work has one shape, and draws nothing.
-pub data Deed { author: Int, seen: Set<Int>, shapes: List<Set<Int>>, work: Treatment? }
+pub data Deed { author: Int, name: Text, seen: Set<Int>, shapes: List<Set<Int>>, work: Treatment? }
+
+// One shape that a deed drew.
+pub data Outline { deed: Int, name: Text, cells: Set<Int> }
 
 // What one tablet shows: the name of each cell's stand.
 pub type View = List<Text>
 
-pub data Model { width: Int, survey: Text, deeds: List<Deed> = [] }
+pub data Model { crew: List<Text>, width: Int, survey: Text, deeds: List<Deed> = [] }
 
 pub fn Model.cells(self) -> List<Int> { List.filled_by(@survey.size, cell => cell) }
 
@@ -31,8 +34,13 @@ fn Model.reach(self, start: Int, may_step: fn(Int, Int) -> Bool) -> Set<Int> {
   Set.of(found)
 }
 
-fn stand_called(view: View, name: Str) -> Set<Int> {
+pub fn stand_called(view: View, name: Str) -> Set<Int> {
   Set.of(List.filled_by(view.size, cell => cell).filter(cell => view[cell] == name))
+}
+
+// The stands, in the order of their first cells.
+pub fn stands_in(view: View) -> List<Set<Int>> {
+  Set.of(view).keys().map(name => stand_called(view, name))
 }
 
 fn chosen(view: View, choice: Choice) -> Set<Int> {
@@ -61,7 +69,8 @@ pub fn Model.deed(self, author: Int, take seen: Set<Int>, view: View, change: Ed
     }
   }
 
-  Deed { author, seen, shapes, work }
+  name = "{@crew[author]}{@deeds.count(deed => deed.author == author) + 1}"
+  Deed { author, name, seen, shapes, work }
 }
 
 // The deeds that a tablet holds, given how many it has from each forester.
@@ -75,6 +84,41 @@ pub fn Model.known(self, tally: [Size]) -> Set<Int> {
 
   known
 }
+
+// The order that all tablets agree on: by how much the author had seen, and then by author.
+pub fn Model.history(self, known: Set<Int>) -> List<Int> {
+  known.keys().sorted_by(at => (@deeds[at].seen.size, @deeds[at].author))
+}
+
+// Every shape that these deeds drew, the oldest first.
+pub fn Model.outlines(self, known: Set<Int>) -> List<Outline> {
+  var outlines = List<Outline>()
+  for at in @history(known) {
+    deed = @deeds[at]
+    if deed.work is not none { continue }
+    for piece, cells in deed.shapes {
+      suffix = if deed.is_combination() { "" } else { letter(piece) }
+      outlines.push(Outline { deed: at, name: deed.name + suffix, cells })
+    }
+  }
+
+  outlines
+}
+
+// The seasons' maps are too small for a second letter.
+pub fn letter(index: Int) -> Text { "abcdefghijklmnopqrstuvwxyz"[index..=index] }
+
+// Whether the shape has this cell, and nobody who saw it has drawn over it there.
+pub fn Model.is_on_top(self, known: Set<Int>, outline: Outline, cell: Int) -> Bool {
+  outline.cells.has(cell)
+    and not known.any(later => @deeds[later].seen.has(outline.deed) and @deeds[later].covers(cell))
+}
+
+pub fn Model.surveyed(self, name: Str) -> Set<Int> {
+  Set.of(@cells().filter(cell => @survey[cell..=cell] == name))
+}
+
+pub fn Deed.is_combination(self) -> Bool { @work is none and @shapes.size == 1 }
 
 fn Deed.covers(self, cell: Int) -> Bool { @work is none and @shapes.any(shape => shape.has(cell)) }
 
@@ -101,7 +145,7 @@ fn Model.wants_together(self, known: Set<Int>, a: Int, b: Int) -> Bool {
 }
 
 pub fn Model.check_stands(self, known: Set<Int>, view: View) {
-  stands = Set.of(view).keys().map(name => stand_called(view, name))
+  stands = stands_in(view)
   for stand in stands {
     // It's connected, by links that somebody asked for. Two stands with one name would fail here.
     expect @reach(stand.keys()[0], (a, b) => stand.has(b) and @wants_together(known, a, b)) == stand

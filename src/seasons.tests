@@ -5,6 +5,7 @@ import ./crew { Crew, Faults }
 import ./improvise { random_edit }
 import ./log { Treatment }
 import ./model { Model, View, check_own_edit }
+import ./model_names { check_names }
 import ./records { Ground, ancestry }
 import ./sketches { estate_of }
 
@@ -45,7 +46,12 @@ fn view_of(edit crew: Crew, id: Size) -> View {
 fn play_season(survey: Str, seed: Int, steps: Int) {
   var crew = Crew(Frozen.of(estate_of(["ann", "bo", "cy", "dee"], survey)), seed)
   crew.faults = Faults { loss: 30, delay: 40, repeat: 20, crash: 15 }
-  var model = Model { width: crew.estate.grid().width, survey: survey.replace(" ", "") }
+  var model = Model {
+    crew: ["ann", "bo", "cy", "dee"],
+    width: crew.estate.grid().width,
+    survey: survey.replace(" ", ""),
+  }
+
   var rng = random.stream(seed, 1), views = Map<List<Size>, View>()
 
   for step in 0..=steps {
@@ -86,6 +92,7 @@ fn play_season(survey: Str, seed: Int, steps: Int) {
         expect view == earlier
       } else {
         model.check_stands(model.known(tally), view)
+        check_names(model, model.known(tally), view)
         check_records(model, model.known(tally), edit crew, tablet)
         views[tally] = view
       }
