@@ -4,7 +4,14 @@ import ./edits { Choice, Edit }
 import ./log { Treatment }
 
 // `seen` has positions in the season's list of deeds. Work has one shape, and draws nothing.
-pub data Deed { author: Int, name: Text, seen: Set<Int>, shapes: List<Set<Int>>, work: Treatment? }
+pub data Deed {
+  author: Int,
+  name: Text,
+  summary: Text,  // as in "ann split A"
+  seen: Set<Int>,
+  shapes: List<Set<Int>>,
+  work: Treatment?,
+}
 
 // One shape that a deed drew.
 pub data Outline { deed: Int, name: Text, cells: Set<Int> }
@@ -16,7 +23,7 @@ pub data Model { crew: List<Text>, width: Int, survey: Text, deeds: List<Deed> =
 
 pub fn Model.cells(self) -> List<Int> { List.filled_by(@survey.size, cell => cell) }
 
-fn Model.touch(self, a: Int, b: Int) -> Bool {
+pub fn Model.touch(self, a: Int, b: Int) -> Bool {
   (a % @width - b % @width).abs() + (a / @width - b / @width).abs() == 1
 }
 
@@ -43,34 +50,42 @@ pub fn stands_in(view: View) -> List<Set<Int>> {
   Set.of(view).keys().map(name => stand_called(view, name))
 }
 
-fn chosen(view: View, choice: Choice) -> Set<Int> {
+fn chosen_name(view: View, choice: Choice) -> Text {
   match choice {
-    :named(name) => stand_called(view, name)
-    :at(cell) => stand_called(view, view[cell])
+    :named(name) => name
+    :at(cell) => view[cell]
   }
 }
 
 pub fn Model.deed(self, author: Int, take seen: Set<Int>, view: View, change: Edit) -> Deed {
-  var shapes = List<Set<Int>>(), work: Treatment? = none
-  match change {
-    :split(choice, marked) => {
-      stand = chosen(view, choice)
-      for start in stand {
-        shapes.push_unique(
-          @reach(start, (a, b) => stand.has(b) and marked.has(Size(a)) == marked.has(Size(b)))
-        )
-      }
-    }
-    :combine(choices) =>
-      shapes.push(Set.of(choices.flat_map(choice => chosen(view, choice).keys())))
-    :treat(treatment, choice) => {
-      shapes.push(chosen(view, choice))
-      work = treatment
-    }
+  (verb, choices): (Str, List<Choice>) = match change {
+    :split(choice, _) => ("split", [choice])
+    :combine(choices) => ("combined", choices)
+    :treat(:planting, choice) => ("planted", [choice])
+    :treat(:thinning, choice) => ("thinned", [choice])
   }
 
-  name = "{@crew[author]}{@deeds.count(deed => deed.author == author) + 1}"
-  Deed { author, name, seen, shapes, work }
+  names = choices.map(choice => chosen_name(view, choice))
+  ground = Set.of(@cells().filter(cell => names.has(view[cell])))
+  Deed {
+    author,
+    name: "{@crew[author]}{@deeds.count(deed => deed.author == author) + 1}",
+    summary: "{@crew[author]} {verb} {names.join(", ")}",
+    seen,
+    shapes: if change is :split(_, marked) { @pieces(ground, marked) } else { [ground] },
+    work: if change is :treat(treatment, _) { treatment } else { none },
+  }
+}
+
+fn Model.pieces(self, stand: Set<Int>, marked: [Size]) -> List<Set<Int>> {
+  var pieces = List<Set<Int>>()
+  for start in stand {
+    pieces.push_unique(
+      @reach(start, (a, b) => stand.has(b) and marked.has(Size(a)) == marked.has(Size(b)))
+    )
+  }
+
+  pieces
 }
 
 // The deeds that a tablet holds, given how many it has from each forester.
@@ -126,13 +141,16 @@ fn Deed.unites(self, a: Int, b: Int) -> Bool {
   @work is none and @shapes.any(shape => shape.has(a) and shape.has(b))
 }
 
+// Whether this deed separated the two cells, and nobody who saw it has drawn them as one.
+pub fn Model.keeps_apart(self, known: Set<Int>, split: Int, a: Int, b: Int) -> Bool {
+  @deeds[split].covers(a)
+    and @deeds[split].covers(b)
+    and not @deeds[split].unites(a, b)
+    and not known.any(later => @deeds[later].seen.has(split) and @deeds[later].unites(a, b))
+}
+
 fn Model.has_boundary(self, known: Set<Int>, a: Int, b: Int) -> Bool {
-  known.any(split => {
-    @deeds[split].covers(a)
-      and @deeds[split].covers(b)
-      and not @deeds[split].unites(a, b)
-      and not known.any(later => @deeds[later].seen.has(split) and @deeds[later].unites(a, b))
-  })
+  known.any(split => @keeps_apart(known, split, a, b))
 }
 
 // Whether the survey or a forester has these cells together, and nobody has redrawn either since.

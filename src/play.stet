@@ -22,7 +22,7 @@ pub fn play<E>(script: Script, seed: Int, say: fn(Str) fails E) {
 }
 
 // Returns the lines to print.
-fn perform(edit crew: Crew, step: Step, edit rng: random.Rng) -> Text {
+pub fn perform(edit crew: Crew, step: Step, edit rng: random.Rng) -> Text {
   match step {
     :make(id, change) => {
       entry = crew.make(id, change)

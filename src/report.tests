@@ -47,3 +47,16 @@ test "each edit is confirmed, and the report follows a split that met a combinat
 
     """
 }
+
+test "a combination that happened isn't blamed for one beside it that didn't" {
+  var crew = Crew(Frozen.of(estate_of(["ann", "bo"], "AAB AAC")), 1)
+  _ = crew.make(0, :split(:named("A"), [0, 1]))
+  _ = crew.make(0, :combine([:named("ann1a"), :named("B")]))
+  _ = crew.make(1, :combine([:named("A"), :named("C")]))
+  _ = crew.sync([0, 1])
+
+  atlas = crew.atlas(0)
+  expect atlas.stands.owner == [0, 0, 0, 1, 1, 1]
+  expect refusal_notes(crew.estate, atlas)
+    == ["The combination bo1 couldn't join stands 1, 2 across the boundary of ann1."]
+}

@@ -6,6 +6,8 @@ import ./improvise { random_edit }
 import ./log { Treatment }
 import ./model { Model, View, check_own_edit }
 import ./model_names { check_names }
+import ./model_report { check_report }
+import ./play { perform }
 import ./records { Ground, ancestry }
 import ./sketches { estate_of }
 
@@ -52,7 +54,7 @@ fn play_season(survey: Str, seed: Int, steps: Int) {
     survey: survey.replace(" ", ""),
   }
 
-  var rng = random.stream(seed, 1), views = Map<List<Size>, View>()
+  var rng = random.stream(seed, 1), shown = Map<List<Size>, (View, Text)>()
 
   for step in 0..=steps {
     id = Size(rng.below(4))
@@ -88,13 +90,17 @@ fn play_season(survey: Str, seed: Int, steps: Int) {
       expect tally[tablet] == model.deeds.count(deed => deed.author == tablet)
 
       view = view_of(edit crew, tablet)
-      if views.get(tally) is some(earlier) {
-        expect view == earlier
+      said = perform(edit crew, :show(tablet), edit rng)
+      (heading, some(report)) = said.trim_start().cut('\n') else panic("a map has a heading")
+      expect heading.starts_with("The map on {model.crew[tablet]}'s tablet, from {tally.sum()} ")
+      if shown.get(tally) is some(earlier) {
+        expect view == earlier.0 and report == earlier.1
       } else {
         model.check_stands(model.known(tally), view)
         check_names(model, model.known(tally), view)
         check_records(model, model.known(tally), edit crew, tablet)
-        views[tally] = view
+        check_report(model, model.known(tally), view, report)
+        shown[tally] = (view, report)
       }
     }
   }
