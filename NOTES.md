@@ -6,6 +6,10 @@
   boundary survives. Here the two sides stay in different stands, even where they could be joined the
   long way round, and the rest of the combination still happens. Ground that borders both sides joins
   the one that it shares the longer border with.
+- **Should borders be added up?** Here they're joined one at a time, the longest first, each between
+  two patches that lie under different drawings. So where several drawings overlap, ground can follow
+  one border of 3 cells and leave two of 2 (src/merge.tests has such a map). Moving it afterward
+  could let an edit change stands that it didn't touch, against rule 6.
 - **Do two combinations that overlap add up?** Here A+B and B+C, made apart, give one stand. But if
   a forester's split separated A from C, nobody has chosen to undo that, so only one of the two
   happens, and the report says so. The lines of the first survey aren't protected in this way.
@@ -30,7 +34,11 @@
 - Work covers a whole stand as the forester sees it. A cell that's treated twice counts once.
 - A stand's ancestors are all the shapes that any of its cells has been in, including those of
   combinations that fell short. A piece doesn't descend from a stand whose ground it doesn't have.
-- If borders are equally long, the one that comes first on the map is joined first.
+- If borders are equally long, the one that comes first on the map is joined first. That goes by the
+  first two cells that face each other across it, reading along each row in turn.
+- The report's last lines name each combination that a stand's border runs through, unless someone
+  who saw the combination has redrawn that ground. For each two of its stands that face each other,
+  they name a split that keeps those apart, though there may be others.
 - If several drawings have just the same ground as a stand, it takes the name of the last in the
   history that all tablets agree on. So a sync can rename a stand that hasn't changed.
 - A name without `@` always means the same ground. One with `@` can mean other ground on a tablet

@@ -86,8 +86,11 @@ fn seams(overlaps: Patches, layers: Layers) -> List<Seam> {
   for near, here in overlaps.owner {
     for far in overlaps.grid.neighbors(near) {
       there = overlaps.owner[far]
-      if here < there and layers.top[near].any(shape => layers.top[far].has(shape)) {
-        found.get_or_insert((here, there), Seam { near, far, length: 0 }).length += 1
+      if near < far
+          and here != there
+          and layers.top[near].any(shape => layers.top[far].has(shape)) {
+        sides = (min(here, there), max(here, there))
+        found.get_or_insert(sides, Seam { near, far, length: 0 }).length += 1
       }
     }
   }

@@ -28,6 +28,27 @@ test "a combination can't get around the end of a boundary, and joins the longer
   expect merged("001 001 001", history) == "001 111 111"
 }
 
+test "of two borders that are equally long, the first on the map is joined" {
+  // The middle cell borders one piece to its right and another below, wherever those pieces begin.
+  high = [sketch(0, [0, 0], "..0 ..0 .11"), sketch(1, [0, 0], "..0 .00 .00")]
+  expect merged("001 021 011", high) == "001 011 022"
+
+  low = [sketch(0, [0, 0], "... ..0 .11"), sketch(1, [0, 0], "... .00 .00")]
+  expect merged("000 012 022", low) == "000 011 022"
+}
+
+test "borders are joined one at a time, and aren't added up" {
+  // The right column borders the split's upper piece for 2 cells and its lower piece for 3. It
+  // joins the lower, and brings along the top left, which borders the upper piece for 2 more.
+  history = [
+    sketch(0, [0, 0, 0], "... ... 00. 00. 11. 11. 11."),
+    sketch(1, [0, 0, 0], "..0 ..0 000 000 000 000 000"),
+    sketch(2, [0, 0, 0], "000 000 ..0 ..0 ..0 ..0 ..0"),
+    sketch(0, [1, 0, 0], "00. 00. 00. 00. ... ... ..."),
+  ]
+  expect merged("001 001 221 221 221 221 221", history) == "000 000 110 110 000 000 000"
+}
+
 test "pieces that don't touch each other still aren't joined by an unaware combination" {
   history = [sketch(0, [0, 0], "0. 1. 2."), sketch(1, [0, 0], "00 00 00")]
   expect merged("01 01 01", history) == "00 10 20"

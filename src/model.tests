@@ -28,7 +28,7 @@ pub fn Model.touch(self, a: Int, b: Int) -> Bool {
 }
 
 // The cells that can be reached from `start` by steps that `may_step` allows.
-fn Model.reach(self, start: Int, may_step: fn(Int, Int) -> Bool) -> Set<Int> {
+pub fn Model.reach(self, start: Int, may_step: fn(Int, Int) -> Bool) -> Set<Int> {
   var found: List<Int> = [start], next = 0
   while next < found.size {
     for cell in 0..@survey.size {
@@ -149,7 +149,7 @@ pub fn Model.keeps_apart(self, known: Set<Int>, split: Int, a: Int, b: Int) -> B
     and not known.any(later => @deeds[later].seen.has(split) and @deeds[later].unites(a, b))
 }
 
-fn Model.has_boundary(self, known: Set<Int>, a: Int, b: Int) -> Bool {
+pub fn Model.has_boundary(self, known: Set<Int>, a: Int, b: Int) -> Bool {
   known.any(split => @keeps_apart(known, split, a, b))
 }
 

@@ -5,6 +5,7 @@ import ./crew { Crew, Faults }
 import ./improvise { random_edit }
 import ./log { Treatment }
 import ./model { Model, View, check_own_edit }
+import ./model_borders { check_borders }
 import ./model_names { check_names }
 import ./model_report { check_report }
 import ./play { perform }
@@ -97,6 +98,7 @@ fn play_season(survey: Str, seed: Int, steps: Int) {
         expect view == earlier.0 and report == earlier.1
       } else {
         model.check_stands(model.known(tally), view)
+        check_borders(model, model.known(tally), view)
         check_names(model, model.known(tally), view)
         check_records(model, model.known(tally), edit crew, tablet)
         check_report(model, model.known(tally), view, report)
