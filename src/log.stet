@@ -61,7 +61,28 @@ pub spec fn Log.holds(self, entry: Frozen<Entry>) -> Bool {
   entry.author < @by_author.size and @by_author[entry.author].has(entry)
 }
 
+// It has everything that the earlier log had, unchanged.
+pub spec fn Log.grew_from(self, earlier: Log) -> Bool {
+  @by_author.size == earlier.by_author.size and every author, entries in earlier.by_author {
+    entries.size <= @by_author[author].size
+      and every index, entry in entries { identical(@by_author[author][index], entry) }
+  }
+}
+
 pub fn Log.tally(self) -> Tally { @by_author.map(entries => entries.size) }
+
+// Of the entries in this log, `entry` says that it saw just those that the earlier log held.
+pub spec fn Log.says_what_it_saw(self, entry: Entry, earlier: Log) -> Bool {
+  every entries in @by_author {
+    every other in entries { entry.saw(other) == earlier.holds(other) }
+  }
+}
+
+// An entry that's stamped with a log's tally stays truthful, whatever is added to that log later.
+pub proof fn a_tally_stays_true(entry: Entry, then: Log, later: Log) {
+  require entry.seen == then.tally() and later.grew_from(then)
+  claim later.says_what_it_saw(entry, then)
+}
 
 // An entry is only taken after everything that its author had seen, and only once.
 pub fn Log.is_ready_for(self, entry: Entry) -> Bool {

@@ -12,6 +12,18 @@ import ./play { perform }
 import ./records { Ground, ancestry }
 import ./sketches { estate_of }
 
+// The history has the model's order, and each entry saw just what its author's tablet then held.
+fn check_history(model: Model, known: Set<Int>, crew: Crew, id: Size) {
+  entries = crew.log(id).history()
+  order = model.history(known)
+  expect entries.map(entry => crew.estate.entry_name(entry))
+    == order.map(at => model.deeds[at].name)
+  for position, entry in entries {
+    seen = model.deeds[order[position]].seen
+    expect entries.map(other => entry.saw(other)) == order.map(at => seen.has(at))
+  }
+}
+
 fn check_records(model: Model, known: Set<Int>, edit crew: Crew, id: Size) {
   atlas = crew.atlas(id)
   ground = Ground.of(atlas.layers.history, model.survey.size)
@@ -89,6 +101,9 @@ fn play_season(survey: Str, seed: Int, steps: Int) {
       tally = crew.log(tablet).tally()
       expect every author, count in held[tablet] { tally[author] >= count }
       expect tally[tablet] == model.deeds.count(deed => deed.author == tablet)
+      for author, entries in crew.log(tablet).by_author {
+        expect entries == crew.log(author).by_author[author][..entries.size]
+      }
 
       view = view_of(edit crew, tablet)
       said = perform(edit crew, :show(tablet), edit rng)
@@ -97,11 +112,13 @@ fn play_season(survey: Str, seed: Int, steps: Int) {
       if shown.get(tally) is some(earlier) {
         expect view == earlier.0 and report == earlier.1
       } else {
-        model.check_stands(model.known(tally), view)
-        check_borders(model, model.known(tally), view)
-        check_names(model, model.known(tally), view)
-        check_records(model, model.known(tally), edit crew, tablet)
-        check_report(model, model.known(tally), view, report)
+        known = model.known(tally)
+        check_history(model, known, crew, tablet)
+        model.check_stands(known, view)
+        check_borders(model, known, view)
+        check_names(model, known, view)
+        check_records(model, known, edit crew, tablet)
+        check_report(model, known, view, report)
         shown[tally] = (view, report)
       }
     }

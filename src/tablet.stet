@@ -47,7 +47,16 @@ pub fn Tablet.atlas(edit self) -> Frozen<Atlas> {
 // Carries out the forester's edit. If this returns, the edit is confirmed.
 pub fn Tablet.make(edit self, change: Edit, edit flash: Flash) -> Frozen<Entry> {
   claim before Log.add(_, added) { Flash.save(_, added) returned _ }
-  claim if succeeds { @log.holds(result) }
+  claim if succeeds { @log.holds(result) and @log.grew_from(old @log) }
+  claim if fails { identical(@log, old @log) }
+
+  // The entry says truly who made it and what they had seen, however the log grows afterward.
+  claim if succeeds { result.author == @id and result.seen == (old @log).tally() }
+  claim if succeeds {
+    every later: Log {
+      if later.grew_from(old @log) { later.says_what_it_saw(result, old @log) }
+    }
+  }
 
   act = act_for(@atlas(), change)
   entry = Frozen.of(Entry { author: @id, seen: @log.tally(), act })
@@ -60,6 +69,18 @@ pub fn Tablet.question(self) -> Message { :question(@log.tally()) }
 // Returns the reply, if there is one.
 pub fn Tablet.receive(edit self, message: Message, edit flash: Flash) -> Message? {
   claim before Log.add(_, added) { Flash.save(_, added) returned _ }
+
+  // Entries are passed on just as they were made. None is changed, dropped or made up.
+  claim @log.grew_from(old @log)
+  claim every entries in @log.by_author {
+    every entry in entries {
+      (old @log).holds(entry) or (message is :answer(heard) and heard.has(entry))
+    }
+  }
+
+  claim if succeeds and result is some(:answer(sent)) {
+    every entry in sent { @log.holds(entry) }
+  }
 
   match message {
     :question(tally) => {
