@@ -58,7 +58,19 @@ pub type Log { pub readonly by_author: List<List<Frozen<Entry>>> }
 pub fn Log.new(tablets: Size) -> Log { Log { by_author: List.filled(tablets, []) } }
 
 pub spec fn Log.holds(self, entry: Frozen<Entry>) -> Bool {
-  entry.author < @by_author.size and @by_author[entry.author].has(entry)
+  entry.author < @by_author.size and any held in @by_author[entry.author] { identical(held, entry) }
+}
+
+pub spec fn Log.holds_all_of(self, other: Log) -> Bool {
+  every entries in other.by_author {
+    every entry in entries { @holds(entry) }
+  }
+}
+
+// The order in which entries arrived leaves no trace.
+pub proof fn same_entries_same_log(a: Log, b: Log) {
+  require a.by_author.size == b.by_author.size and a.holds_all_of(b) and b.holds_all_of(a)
+  claim identical(a, b)
 }
 
 // It has everything that the earlier log had, unchanged.

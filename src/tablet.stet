@@ -10,7 +10,7 @@ import ./atlas { Atlas }
 import ./edits { Edit, act_for }
 import ./estate { Estate }
 import ./journal { Flash }
-import ./log { Entry, Log, TabletId, Tally }
+import ./log { Entry, Log, TabletId, Tally, same_entries_same_log }
 
 pub type Message = question(Tally) | answer(List<Frozen<Entry>>)
 
@@ -24,7 +24,9 @@ pub type Tablet {
   pub readonly log: Log,
   drawn: Frozen<Atlas>? = none,  // the map, if it has been worked out since the log last grew
 }
+  claim @log.by_author.size == @estate.tablets.size
   claim if @drawn is some(atlas) { identical(atlas.layers.history, @log.history()) }
+  claim if @drawn is some(atlas) { identical(atlas, Atlas.of(@estate, @log)) }
 
 pub fn Tablet.start(id: TabletId, take estate: Frozen<Estate>, edit flash: Flash) -> Tablet {
   var log = Log(estate.tablets.size)
@@ -37,11 +39,25 @@ pub fn Tablet.start(id: TabletId, take estate: Frozen<Estate>, edit flash: Flash
 pub fn Tablet.atlas(edit self) -> Frozen<Atlas> {
   // The map is never out of date.
   claim identical(result.layers.history, @log.history()) and identical(@log, old @log)
+  claim identical(result, Atlas.of(@estate, @log))
 
   if @drawn is some(atlas) { return atlas }
   atlas = Frozen.of(Atlas.of(@estate, @log))
   @drawn = atlas
   atlas
+}
+
+// Tablets of one crew that hold the same entries show the same stands under the same names. It
+// makes no difference whose they are, how the entries reached them, or what they showed before.
+pub fn same_entries_same_map(edit a: Tablet, edit b: Tablet) -> ProofOnly<Bool> {
+  proved require identical(a.estate, b.estate)
+  proved require a.log.holds_all_of(b.log) and b.log.holds_all_of(a.log)
+  claim result
+
+  proof same_entries_same_log(a.log, b.log)
+  shown_by_a = a.atlas()
+  shown_by_b = b.atlas()
+  proof_only(identical(shown_by_a, shown_by_b))
 }
 
 // Carries out the forester's edit. If this returns, the edit is confirmed.
@@ -74,7 +90,8 @@ pub fn Tablet.receive(edit self, message: Message, edit flash: Flash) -> Message
   claim @log.grew_from(old @log)
   claim every entries in @log.by_author {
     every entry in entries {
-      (old @log).holds(entry) or (message is :answer(heard) and heard.has(entry))
+      (old @log).holds(entry)
+        or (message is :answer(heard) and any each in heard { identical(each, entry) })
     }
   }
 
