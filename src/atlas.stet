@@ -3,7 +3,7 @@
 import ./estate { Estate }
 import ./grid { Cell, letters }
 import ./layers { Layers, Shape }
-import ./log { Drawing, Log }
+import ./log { Drawing, Log, same_entries_same_log }
 import ./merge { Refusal, keeps_boundaries, merge }
 import ./patches { Patches }
 
@@ -28,6 +28,15 @@ pub fn Atlas.of(estate: Estate, log: Log) -> Atlas {
   }
 
   Atlas { layers, stands: merged.stands, names, refusals: merged.refusals }
+}
+
+// Logs that hold the same entries give the same stands under the same names, however the entries
+// reached them. `Tablet.atlas` claims that this is the map that a tablet shows.
+pub proof fn same_entries_same_map(estate: Estate, a: Log, b: Log) {
+  require a.by_author.size == b.by_author.size and a.holds_all_of(b) and b.holds_all_of(a)
+  claim identical(Atlas.of(estate, a), Atlas.of(estate, b))
+
+  same_entries_same_log(a, b)
 }
 
 // The combination ann1 draws the shape ann1, and the split ann2 draws ann2a, ann2b and so on.

@@ -29,6 +29,9 @@ pub data Traffic {
 }
 
 type Device { tablet: Tablet, flash: Flash }
+  // A tablet never holds an entry that a crash could take away.
+  claim @tablet.is_saved_on(@flash)
+
 type Packet { from: TabletId, to: TabletId, message: Message }
 
 pub type Crew {
@@ -38,6 +41,9 @@ pub type Crew {
   in_flight: List<Packet> = [],
   rng: random.Rng,
 }
+  claim every id, device in @devices {
+    device.tablet.id == id and identical(device.tablet.estate, @estate)
+  }
 
 pub fn Crew.new(take estate: Frozen<Estate>, seed: Int) -> Crew {
   devices = List.filled_by(estate.tablets.size, id => {
@@ -51,7 +57,12 @@ pub fn Crew.new(take estate: Frozen<Estate>, seed: Int) -> Crew {
 
 pub fn Crew.everyone(self) -> List<TabletId> { List.filled_by(@devices.size, id => Size(id)) }
 pub fn Crew.log(self, id: TabletId) -> read Log { @devices[id].tablet.log }
-pub fn Crew.atlas(edit self, id: TabletId) -> Frozen<Atlas> { @devices[id].tablet.atlas() }
+
+pub fn Crew.atlas(edit self, id: TabletId) -> Frozen<Atlas> {
+  claim identical(result, Atlas.of(@estate, @log(id)))
+
+  @devices[id].tablet.atlas()
+}
 
 pub fn Crew.make(edit self, id: TabletId, change: Edit) -> Frozen<Entry> {
   edit device = @devices[id]
@@ -62,6 +73,8 @@ pub fn Crew.make(edit self, id: TabletId, change: Edit) -> Frozen<Entry> {
 
 // Throws away the tablet's memory, and starts it again from its flash.
 pub fn Crew.crash(edit self, id: TabletId) {
+  claim @log(id).holds_all_of((old self).log(id))
+
   edit device = @devices[id]
   device.tablet = Tablet.start(id, @estate, edit device.flash)
 }

@@ -17,6 +17,7 @@ pub type Estate {
   pub readonly survey: Patches,
   pub readonly survey_names: List<SurveyName>,
 }
+  claim @survey_names.size == @survey.cells.size
 
 // `stray` is a cell that's cut off from the first cell of its stand.
 pub data DisconnectedStand { stray: Cell }

@@ -57,8 +57,10 @@ pub type Log { pub readonly by_author: List<List<Frozen<Entry>>> }
 
 pub fn Log.new(tablets: Size) -> Log { Log { by_author: List.filled(tablets, []) } }
 
-pub spec fn Log.holds(self, entry: Frozen<Entry>) -> Bool {
-  entry.author < @by_author.size and any held in @by_author[entry.author] { identical(held, entry) }
+// A copy that was read back from flash counts as the same entry.
+pub spec fn Log.holds(self, entry: Entry) -> Bool {
+  entry.author < @by_author.size
+    and any held in @by_author[entry.author] { bytes.is_copy<Entry>(held, entry) }
 }
 
 pub spec fn Log.holds_all_of(self, other: Log) -> Bool {
@@ -71,6 +73,8 @@ pub spec fn Log.holds_all_of(self, other: Log) -> Bool {
 pub proof fn same_entries_same_log(a: Log, b: Log) {
   require a.by_author.size == b.by_author.size and a.holds_all_of(b) and b.holds_all_of(a)
   claim identical(a, b)
+
+  maps_go_by_entries()
 }
 
 // It has everything that the earlier log had, unchanged.
@@ -113,6 +117,10 @@ pub fn Log.add(edit self, take entry: Frozen<Entry>) {
       @by_author[author],
       if author == (old entry).author { before + [old entry] } else { before },
     )
+  }
+
+  claim every other: Entry {
+    @holds(other) == ((old self).holds(other) or bytes.is_copy<Entry>(old entry, other))
   }
 
   @by_author[entry.author].push(entry)

@@ -6,11 +6,12 @@
 // To sync, a tablet keeps asking its peers for whatever it lacks. A question says all that the
 // asker holds, so nobody has to remember a conversation, and any message can be lost, late or
 // repeated.
+import bytes
 import ./atlas { Atlas }
 import ./edits { Edit, act_for }
 import ./estate { Estate }
 import ./journal { Flash }
-import ./log { Entry, Log, TabletId, Tally, same_entries_same_log }
+import ./log { Entry, Log, TabletId, Tally }
 
 pub type Message = question(Tally) | answer(List<Frozen<Entry>>)
 
@@ -19,8 +20,8 @@ const entries_per_answer = 8
 
 // What a tablet has in memory, all of which is lost in a crash.
 pub type Tablet {
-  id: TabletId,
-  estate: Frozen<Estate>,
+  pub readonly id: TabletId,
+  pub readonly estate: Frozen<Estate>,
   pub readonly log: Log,
   drawn: Frozen<Atlas>? = none,  // the map, if it has been worked out since the log last grew
 }
@@ -28,11 +29,34 @@ pub type Tablet {
   claim if @drawn is some(atlas) { identical(atlas.layers.history, @log.history()) }
   claim if @drawn is some(atlas) { identical(atlas, Atlas.of(@estate, @log)) }
 
+pub spec fn Tablet.is_saved_on(self, flash: Flash) -> Bool {
+  every entries in @log.by_author {
+    every entry in entries { flash.keeps(entry) }
+  }
+}
+
 pub fn Tablet.start(id: TabletId, take estate: Frozen<Estate>, edit flash: Flash) -> Tablet {
+  claim result.id == id and identical(result.estate, old estate) and result.is_saved_on(flash)
+
+  // Every entry that was saved comes back.
+  claim every entry: Entry {
+    if (old flash).keeps(entry) { result.log.holds(entry) }
+  }
+
   var log = Log(estate.tablets.size)
 
-  // allow(slow-guard): the check only loops over the crew.
-  for entry in take flash.recover() { log.add(Frozen.of(entry)) }
+  recovered = flash.recover()
+  spec all = recovered
+  for at, entry in take recovered {
+    invariant every wanted: Entry {
+      every index in 0..at {
+        if bytes.is_copy(all[index], wanted) { log.holds(wanted) }
+      }
+    }
+
+    log.add(Frozen.of(entry))  // allow(slow-guard): the check only loops over the crew.
+  }
+
   Tablet { id, estate, log }
 }
 
@@ -47,22 +71,10 @@ pub fn Tablet.atlas(edit self) -> Frozen<Atlas> {
   atlas
 }
 
-// Tablets of one crew that hold the same entries show the same stands under the same names. It
-// makes no difference whose they are, how the entries reached them, or what they showed before.
-pub fn same_entries_same_map(edit a: Tablet, edit b: Tablet) -> ProofOnly<Bool> {
-  proved require identical(a.estate, b.estate)
-  proved require a.log.holds_all_of(b.log) and b.log.holds_all_of(a.log)
-  claim result
-
-  proof same_entries_same_log(a.log, b.log)
-  shown_by_a = a.atlas()
-  shown_by_b = b.atlas()
-  proof_only(identical(shown_by_a, shown_by_b))
-}
-
 // Carries out the forester's edit. If this returns, the edit is confirmed.
 pub fn Tablet.make(edit self, change: Edit, edit flash: Flash) -> Frozen<Entry> {
   claim before Log.add(_, added) { Flash.save(_, added) returned _ }
+  claim if (old self).is_saved_on(old flash) { @is_saved_on(flash) }
   claim if succeeds { @log.holds(result) and @log.grew_from(old @log) }
   claim if fails { identical(@log, old @log) }
 
@@ -85,6 +97,7 @@ pub fn Tablet.question(self) -> Message { :question(@log.tally()) }
 // Returns the reply, if there is one.
 pub fn Tablet.receive(edit self, message: Message, edit flash: Flash) -> Message? {
   claim before Log.add(_, added) { Flash.save(_, added) returned _ }
+  claim if (old self).is_saved_on(old flash) { @is_saved_on(flash) }
 
   // Entries are passed on just as they were made. None is changed, dropped or made up.
   claim @log.grew_from(old @log)
@@ -117,6 +130,8 @@ pub fn Tablet.receive(edit self, message: Message, edit flash: Flash) -> Message
 }
 
 fn Tablet.keep(edit self, entry: Frozen<Entry>, edit flash: Flash) {
+  claim if (old self).is_saved_on(old flash) { @is_saved_on(flash) }
+
   flash.save(entry)
   @log.add(entry)  // allow(slow-guard): the check only loops over the crew.
   @drawn = none
