@@ -1,9 +1,10 @@
 // Puts a tablet's map and records into words.
 import unicode
-import ./atlas { Atlas, shape_name }
+import ./atlas { Atlas }
 import ./estate { Estate }
 import ./grid { Cell, letters }
 import ./log { Entry, Treatment }
+import ./names { shape_name }
 import ./picture { legend, picture }
 import ./records { Ground, ancestry }
 
