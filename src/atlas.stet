@@ -4,7 +4,7 @@ import ./estate { Estate }
 import ./layers { Layers }
 import ./log { Log, same_entries_same_log }
 import ./merge { Refusal, keeps_boundaries, merge }
-import ./names { name_stands }
+import ./names { Name, name_stands }
 import ./patches { Patches }
 
 pub type Atlas {
@@ -19,6 +19,15 @@ pub type Atlas {
 pub fn Atlas.of(estate: Estate, log: Log) -> Atlas {
   claim result.stands.grid == estate.survey.grid
   claim identical(result.layers.history, log.history())
+
+  // Every stand has a name, which fits its ground.
+  claim result.names.size == result.stands.cells.size
+  claim every stand, cells in result.stands.cells {
+    any name: Name {
+      name.fits(estate.survey, result.layers, cells)
+        and result.names[stand] == name.spell(estate, result.layers)
+    }
+  }
 
   layers = Layers.of(log.history(), estate.grid().size())
   merged = merge(estate.survey, layers)

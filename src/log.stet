@@ -16,6 +16,10 @@ pub data Drawing {
   piece_sizes: List<Size>,
 }
 
+pub spec fn Drawing.has_true_sizes(self) -> Bool {
+  every piece, size in @piece_sizes { size == @piece.values().count(each => each == piece) }
+}
+
 pub table Treatment | verb: Str | done: Str {
   planting          | "plant"   | "planted"
   thinning          | "thin"    | "thinned"

@@ -11,6 +11,33 @@ pub type Name =
   | overlap(List<Shape>)                 // ann1a+bo1b
   | made_from(List<Shape>, first: Cell)  // ann1b+cy1@e1
 
+// Whether this name fits a stand with these cells. Without an @, it fits no other ground, and which
+// ground that is depends only on the survey and on the entries that it names.
+pub spec fn Name.fits(self, survey: Patches, layers: Layers, cells: [Cell]) -> Bool {
+  match self {
+    :surveyed(stand) => every cell: Cell { cells.has(cell) == (survey.owner.get(cell) == stand) }
+    :drawn(shape) => not sizes_are_true(layers) or is_common_ground(layers, [shape], cells)
+    :overlap(shapes) => is_common_ground(layers, shapes, cells)
+    :made_from(_, first) => cells.first() == first
+  }
+}
+
+spec fn is_common_ground(layers: Layers, shapes: [Shape], cells: [Cell]) -> Bool {
+  every cell: Cell {
+    cells.has(cell) == every shape in shapes { is_in(layers, shape, cell) }
+  }
+}
+
+spec fn is_in(layers: Layers, shape: Shape, cell: Cell) -> Bool {
+  shape.entry < layers.history.size and layers.history[shape.entry].piece_at(cell) == shape.piece
+}
+
+spec fn sizes_are_true(layers: Layers) -> Bool {
+  every entry in layers.history {
+    if entry.act is :drawing(drawing) { drawing.has_true_sizes() }
+  }
+}
+
 pub fn Name.spell(self, estate: Estate, layers: Layers) -> Text {
   match self {
     :surveyed(stand) => estate.survey_names[stand]
@@ -32,12 +59,33 @@ fn joined_names(estate: Estate, layers: Layers, shapes: [Shape]) -> Text {
 }
 
 pub fn name_stands(survey: Patches, layers: Layers, stands: Patches) -> List<Name> {
+  claim result.size == stands.cells.size
+  claim every stand, name in result { name.fits(survey, layers, stands.cells[stand]) }
+
   var piece_cells: PieceCells = Map(), names = List<Name>()
   for cells in stands.cells {
     names.push(stand_name(survey, layers, cells, edit piece_cells))
   }
 
   names
+}
+
+// No name fits two stands of one map.
+pub proof fn names_differ(
+  name: Name,
+  survey: Patches,
+  layers: Layers,
+  stands: Patches,
+  a: Size,
+  b: Size,
+) {
+  require a < stands.cells.size and b < stands.cells.size and sizes_are_true(layers)
+  claim if name.fits(survey, layers, stands.cells[a])
+      and name.fits(survey, layers, stands.cells[b]) {
+    a == b
+  }
+
+  prove stands.owner[stands.cells[a][0]] == a and stands.owner[stands.cells[b][0]] == b
 }
 
 // A shape that someone drew or surveyed keeps its name. A stand that nobody drew is named for the
@@ -48,15 +96,16 @@ fn stand_name(
   cells: [Cell],
   edit piece_cells: PieceCells,
 ) -> Name {
+  proved require cells.all_distinct(cell => cell) and is_cache_of(layers, piece_cells)
+  claim is_cache_of(layers, piece_cells)
+  claim result.fits(survey, layers, cells)
+
   if layers.over[cells[0]].first_where(shape => is_exactly(layers, shape, cells)) is some(shape) {
     return :drawn(shape)
   }
 
   surveyed = survey.owner[cells[0]]
-  if survey.cells[surveyed].size == cells.size
-      and cells.all(cell => survey.owner[cell] == surveyed) {
-    return :surveyed(surveyed)
-  }
+  if is_as_surveyed(survey, surveyed, cells) { return :surveyed(surveyed) }
 
   var sources = Set<Shape>()
   for cell in cells { sources.extend(layers.top[cell]) }
@@ -70,6 +119,20 @@ fn stand_name(
   :made_from(shapes, cells[0])
 }
 
+fn is_as_surveyed(survey: Patches, stand: Int, cells: [Cell]) -> Bool {
+  proved require cells.all_distinct(cell => cell)
+  claim if result {
+    every cell: Cell { cells.has(cell) == (survey.owner.get(cell) == stand) }
+  }
+
+  if survey.cells[stand].size != cells.size or not cells.all(cell => survey.owner[cell] == stand) {
+    return false
+  }
+
+  proof same_cells(cells, survey.cells[stand])
+  true
+}
+
 fn drawing_of(layers: Layers, shape: Shape) -> read Drawing {
   :drawing(drawing) = layers.history[shape.entry].act else panic("only a drawing has shapes")
   drawing
@@ -80,8 +143,17 @@ fn covers(layers: Layers, shape: Shape, cell: Cell) -> Bool {
 }
 
 fn is_exactly(layers: Layers, shape: Shape, cells: [Cell]) -> Bool {
-  drawing_of(layers, shape).piece_sizes[shape.piece] == cells.size
-    and cells.all(cell => covers(layers, shape, cell))
+  proved require cells.all_distinct(cell => cell)
+  claim if result and sizes_are_true(layers) { is_common_ground(layers, [shape], cells) }
+
+  drawing = drawing_of(layers, shape)
+  if drawing.piece_sizes[shape.piece] != cells.size
+      or not cells.all(cell => covers(layers, shape, cell)) {
+    return false
+  }
+
+  proof fills_its_piece(drawing, shape.piece, cells)
+  true
 }
 
 // Whether the cells are just those that all of these shapes have in common.
@@ -91,6 +163,10 @@ fn is_whole_overlap(
   cells: [Cell],
   edit piece_cells: PieceCells,
 ) -> Bool {
+  proved require cells.all_distinct(cell => cell) and is_cache_of(layers, piece_cells)
+  claim is_cache_of(layers, piece_cells)
+  claim if result { is_common_ground(layers, shapes, cells) }
+
   smallest =
     shapes.min_by(shape => drawing_of(layers, shape).piece_sizes[shape.piece]) else return false
   if not cells.all(cell => covered_by_all(layers, shapes, cell)) { return false }
@@ -100,10 +176,20 @@ fn is_whole_overlap(
   }
 
   candidates = piece_cells[smallest.entry][smallest.piece]
+  prove every cell: Cell {
+    if is_in(layers, smallest, cell) { candidates.has(cell) }
+  }
+
+  prove every cell in cells { is_in(layers, smallest, cell) }
+  spec common = candidates.filter(cell => covered_by_all(layers, shapes, cell))
+  prove every cell in cells { common.has(cell) }
+  proof same_cells(cells, common)
   candidates.count(cell => covered_by_all(layers, shapes, cell)) == cells.size
 }
 
 fn covered_by_all(layers: Layers, shapes: [Shape], cell: Cell) -> Bool {
+  claim result == every shape in shapes { is_in(layers, shape, cell) }
+
   shapes.all(shape => covers(layers, shape, cell))
 }
 
@@ -111,8 +197,47 @@ fn covered_by_all(layers: Layers, shapes: [Shape], cell: Cell) -> Bool {
 // history. Without this, a drawing with many pieces would be read through once for each stand.
 type PieceCells = Map<Size, List<List<Cell>>>
 
+spec fn is_cache_of(layers: Layers, piece_cells: PieceCells) -> Bool {
+  every entry, by_piece in piece_cells {
+    entry < layers.history.size
+      and layers.history[entry].act is :drawing(drawing)
+      and lists_pieces(drawing, by_piece)
+  }
+}
+
+spec fn lists_pieces(drawing: Drawing, by_piece: [List<Cell>]) -> Bool {
+  every cell, piece in drawing.piece { piece < by_piece.size and by_piece[piece].has(cell) }
+}
+
 fn cells_by_piece(drawing: Drawing) -> List<List<Cell>> {
+  claim lists_pieces(drawing, result)
+
   var cells = List.filled(drawing.piece_sizes.size, List<Cell>())
   for cell, piece in drawing.piece { cells[piece].push(cell) }
   cells
+}
+
+// If a list has some cells, and is no longer than they are, it has no others.
+proof fn same_cells(cells: [Cell], listed: [Cell]) {
+  require cells.all_distinct(cell => cell), every cell in cells { listed.has(cell) }
+  claim if listed.size == cells.size {
+    every cell in listed { cells.has(cell) }
+  }
+
+  pigeonhole(cells, cell => cell, listed)
+}
+
+proof fn fills_its_piece(drawing: Drawing, piece: Size, cells: [Cell]) {
+  require cells.all_distinct(cell => cell), every cell in cells { drawing.piece.get(cell) == piece }
+  require drawing.piece_sizes.get(piece) == cells.size
+  claim if drawing.has_true_sizes() {
+    every cell, its_piece in drawing.piece {
+      if its_piece == piece { cells.has(cell) }
+    }
+  }
+
+  same_cells(
+    cells,
+    drawing.piece.entry_list().filter(each => each.value == piece).map(each => each.key),
+  )
 }
