@@ -30,6 +30,22 @@ pub fn act_for(atlas: Atlas, change: Edit) -> Act {
       }
   }
 
+  // A split covers just the chosen stand, and no piece has both marked and unmarked cells.
+  claim if succeeds and change is :split(choice, marked) {
+    result is :drawing(drawing)
+      and covers_just(drawing, atlas, [choice])
+      and keeps_sides_apart(drawing, marked)
+  }
+
+  // A combination is one shape, which covers just the chosen stands.
+  claim if succeeds and change is :combine(choices) {
+    result is :drawing(drawing)
+      and covers_just(drawing, atlas, choices)
+      and every _, piece in drawing.piece { piece == 0 }
+  }
+
+  claim if succeeds and result is :drawing(drawing) { drawing.has_true_sizes() }
+
   match change {
     :split(choice, marked) => :drawing(split(atlas, find(atlas, choice), marked))
     :combine(choices) => :drawing(combine(atlas, choices))
@@ -47,7 +63,32 @@ spec fn is_chosen(atlas: Atlas, choice: Choice, stand: Int) -> Bool {
   }
 }
 
+spec fn stand_meant_by(atlas: Atlas, choice: Choice) -> Int? {
+  match choice {
+    :named(name) => if atlas.names.find(name) is some(stand) { Int(stand) } else { none }
+    :at(cell) => atlas.stands.owner.get(cell)
+  }
+}
+
+spec fn covers_just(drawing: Drawing, atlas: Atlas, choices: [Choice]) -> Bool {
+  every cell: Cell {
+    drawing.piece.has(cell)
+      == (atlas.stands.owner.get(cell) is some(stand)
+        and any choice in choices { stand_meant_by(atlas, choice) == stand })
+  }
+}
+
+spec fn keeps_sides_apart(drawing: Drawing, marked: [Cell]) -> Bool {
+  every a, piece_of_a in drawing.piece {
+    every b, piece_of_b in drawing.piece {
+      if piece_of_a == piece_of_b { marked.has(a) == marked.has(b) }
+    }
+  }
+}
+
 fn find(atlas: Atlas, choice: Choice) -> Int {
+  claim if succeeds { stand_meant_by(atlas, choice) == result }
+
   match choice {
     :named(name) => atlas.names.find(name) else fail Mistake.unknown_stand(name)
     :at(cell) => atlas.stands.owner[cell]
@@ -55,8 +96,23 @@ fn find(atlas: Atlas, choice: Choice) -> Int {
 }
 
 fn split(atlas: Atlas, stand: Int, marked: [Cell]) -> Drawing {
+  claim if succeeds {
+    keeps_sides_apart(result, marked) and result.has_true_sizes()
+  }
+
+  claim if succeeds {
+    every cell: Cell {
+      result.piece.has(cell) == (atlas.stands.owner.get(cell) == stand)
+    }
+  }
+
   var sides = atlas.stands.owner.map(owner => if owner == stand { 1 } else { outside })
-  for cell in marked {
+  for at, cell in marked {
+    invariant sides.size == atlas.stands.owner.size
+    invariant every other, owner in atlas.stands.owner {
+      sides[other] == if owner != stand { outside } else if marked[..at].has(other) { 2 } else { 1 }
+    }
+
     if sides[cell] != outside { sides[cell] = 2 }
   }
 
@@ -66,8 +122,23 @@ fn split(atlas: Atlas, stand: Int, marked: [Cell]) -> Drawing {
 }
 
 fn combine(atlas: Atlas, choices: [Choice]) -> Drawing {
+  claim if succeeds {
+    covers_just(result, atlas, choices) and result.has_true_sizes()
+  }
+
+  claim if succeeds {
+    every _, piece in result.piece { piece == 0 }
+  }
+
   var stands = Set<Int>()
-  for choice in choices { stands.add(find(atlas, choice)) }
+  for at, choice in choices {
+    invariant every stand: Int {
+      stands.has(stand) == any done in choices[..at] { stand_meant_by(atlas, done) == stand }
+    }
+
+    stands.add(find(atlas, choice))
+  }
+
   if stands.size < 2 { fail Mistake.too_few_stands }
 
   sides = atlas.stands.owner.map(owner => if stands.has(owner) { 1 } else { outside })
@@ -81,12 +152,61 @@ const outside = 0
 
 // Makes a piece of each connected patch of each side.
 fn draw(atlas: Atlas, replaced: [Int], sides: [Int]) -> Drawing {
-  var piece = Map<Cell, Size>(), piece_sizes = List<Size>()
-  for cells in Patches.of(atlas.stands.grid, sides).cells {
-    if sides[cells[0]] == outside { continue }
-    for cell in cells { piece[cell] = piece_sizes.size }
-    piece_sizes.push(cells.size)
+  claim result.has_true_sizes() and follows(result, sides)
+  claim every cell: Cell {
+    result.piece.has(cell) == (cell < sides.size and sides[cell] != outside)
   }
 
-  Drawing { replaces: replaced.map(stand => atlas.names[stand]), piece, piece_sizes }
+  patches = Patches.of(atlas.stands.grid, sides)
+  replaces = replaced.map(stand => atlas.names[stand])
+  var drawing = Drawing { replaces, piece: Map(), piece_sizes: [] }
+  for at, cells in patches.cells {
+    invariant drawing.has_true_sizes() and follows(drawing, sides)
+    invariant every cell: Cell {
+      drawing.piece.has(cell)
+        == (cell < sides.size and sides[cell] != outside and patches.owner[cell] < at)
+    }
+
+    if sides[cells[0]] == outside { continue }
+    add_piece(edit drawing, cells)
+  }
+
+  drawing
+}
+
+// No piece has cells from two sides.
+spec fn follows(drawing: Drawing, sides: [Int]) -> Bool {
+  every a, piece_of_a in drawing.piece {
+    every b, piece_of_b in drawing.piece {
+      if piece_of_a == piece_of_b { sides.get(a) == sides.get(b) }
+    }
+  }
+}
+
+fn add_piece(edit drawing: Drawing, cells: [Cell]) {
+  proved require drawing.has_true_sizes() and cells.all_distinct(cell => cell)
+  proved require every cell in cells { not drawing.piece.has(cell) }
+  claim drawing.has_true_sizes()
+  claim every cell: Cell {
+    drawing.piece.get(cell)
+      == if cells.has(cell) { old drawing.piece_sizes.size } else { (old drawing).piece.get(cell) }
+  }
+
+  number = drawing.piece_sizes.size
+  prove drawing.piece.values().count(each => each == number) == 0
+  for at, cell in cells {
+    invariant every other: Cell {
+      drawing.piece.get(other)
+        == if cells[..at].has(other) { number } else { (old drawing).piece.get(other) }
+    }
+
+    invariant drawing.piece.values().count(each => each == number) == at
+    invariant every piece, size in drawing.piece_sizes {
+      size == drawing.piece.values().count(each => each == piece)
+    }
+
+    drawing.piece[cell] = number
+  }
+
+  drawing.piece_sizes.push(cells.size)
 }

@@ -17,7 +17,8 @@ pub data Drawing {
 }
 
 pub spec fn Drawing.has_true_sizes(self) -> Bool {
-  every piece, size in @piece_sizes { size == @piece.values().count(each => each == piece) }
+  (every _, piece in @piece { piece < @piece_sizes.size })
+    and every piece, size in @piece_sizes { size == @piece.values().count(each => each == piece) }
 }
 
 pub table Treatment | verb: Str | done: Str {

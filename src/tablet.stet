@@ -78,6 +78,11 @@ pub fn Tablet.make(edit self, change: Edit, edit flash: Flash) -> Frozen<Entry> 
   claim if succeeds { @log.holds(result) and @log.grew_from(old @log) }
   claim if fails { identical(@log, old @log) }
 
+  // The edit is made on the map of all the entries that the tablet holds.
+  claim if succeeds {
+    identical(result.act, act_for(Atlas.of(@estate, old @log), change))
+  }
+
   // The entry says truly who made it and what they had seen, however the log grows afterward.
   claim if succeeds { result.author == @id and result.seen == (old @log).tally() }
   claim if succeeds {
