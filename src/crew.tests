@@ -50,3 +50,63 @@ test "an edit that a crash interrupts happens wholly or not at all" {
 
   expect outcomes.size == 2
 }
+
+test "a mistake is still refused when the power is about to fail" {
+  var crew = crew_of_three(1)
+  expect crew.crash_during(0, :treat(:planting, :named("C"))) fails Mistake.unknown_stand("C")
+  expect crew.make(0, :treat(:planting, :named("B"))).index() == 0
+}
+
+// The seasons would pass on a perfect radio too, so these make sure that the faults are real.
+test "each fault of the radio happens about as often as it's set to" {
+  fault = each("loss", "delay", "repeat")
+  var crew = crew_of_three(1), traffic = Traffic {}
+  crew.faults = match fault {
+    "loss" => Faults { loss: 30 }
+    "delay" => Faults { delay: 30 }
+    else => Faults { repeat: 30 }
+  }
+
+  // These questions need no answer, so nothing else is sent.
+  for _ in 0..1000 {
+    crew.send(Packet { from: 0, to: 1, message: :question([0, 0, 0]) }, edit traffic)
+  }
+
+  lost = 1000 - crew.in_flight.size
+  crew.deliver([0, 1], edit traffic)
+  waiting = crew.in_flight.size
+
+  expect traffic.sent == 1000 and traffic.lost == lost
+  expect traffic.repeated == if fault == "repeat" { waiting } else { 0 }
+  (struck, spared) = if fault == "loss" { (lost, waiting) } else { (waiting, lost) }
+  expect 250 <= struck <= 350 and spared == 0
+}
+
+// Ann makes two entries, and answers bo with them.
+fn answer_from_ann(edit crew: Crew) -> Packet {
+  entries = ["A", "B"].map(name => crew.make(0, :treat(:planting, :named(name))))
+  Packet { from: 0, to: 1, message: :answer(copy entries) }
+}
+
+test "a crash can tear the write of an entry that has just arrived" {
+  var kept = Set<Size>()
+  for seed in 0..40 {
+    var crew = crew_of_three(seed), traffic = Traffic {}
+    crew.faults = Faults { crash: 99 }
+    crew.arrive(answer_from_ann(edit crew), edit traffic)
+    if traffic.crashes == 1 { kept.add(crew.log(1).tally()[0]) }
+  }
+
+  expect kept == Set.of([0, 1])
+}
+
+test "a message in flight waits until the same two tablets meet" {
+  var crew = crew_of_three(1), traffic = Traffic {}
+  crew.send(answer_from_ann(edit crew), edit traffic)
+  crew.deliver([0, 2], edit traffic)
+  crew.deliver([1, 2], edit traffic)
+  expect crew.log(1).tally() == [0, 0, 0]
+
+  crew.deliver([0, 1], edit traffic)
+  expect crew.log(1).tally() == [2, 0, 0]
+}
