@@ -39,3 +39,10 @@ expect_text err "line 9: there's no stand called B"
 printf '\377' > script
 expect_exit 2 "$PROGRAM" script
 expect_text err "isn't UTF-8"
+
+# Output that can't be written isn't passed over in silence.
+if [ -w /dev/full ]; then
+  printf 'tablets ann\nrow A\nann: show\n' > script
+  expect_exit 3 sh -c '"$PROGRAM" script > /dev/full'
+  expect_text err 'the output is incomplete'
+fi

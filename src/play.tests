@@ -1,0 +1,47 @@
+import ./crew { Faults }
+import ./script { parse }
+
+const opening = "tablets ann bo cy\nrow A A A B\n"
+
+fn played(steps: Str, seed: Int = 1) -> List<Text> {
+  var output = ""
+  play(parse(opening + steps), seed, said => output.add(said))
+  output.lines().map(line => copy line)
+}
+
+test "a sync of two tablets leaves out the third, and agrees without it" {
+  lines = played("ann: plant A\nsync ann bo\nbo: crash\ncy: crash")
+  expect lines[1].starts_with("sync ann, bo: agreed after ")
+  expect lines[2..]
+    == ["bo crashes, and restarts with 1 entry", "cy crashes, and restarts with 0 entries"]
+}
+
+test "an edit that survives a crash is confirmed by its own name, with all its pieces" {
+  fates = List.filled_by(20, seed => played("bo: plant B\nbo: crash during split A b1", seed)[1])
+  expect Set.of(fates) == Set.of([
+    "bo crashes while saving, and the edit is lost",
+    "bo crashes while saving, and the edit survives as bo2: bo split A into bo2a, bo2b, bo2c",
+  ])
+}
+
+test "each fault that a script names is set, and lasts until the next such line" {
+  script = parse(opening + "faults loss 1 delay 2 repeat 3 crash 4\nfaults delay 5")
+  var crew = Crew(Frozen.of(script.estate), 1), rng = random.new(1)
+  _ = perform(edit crew, script.steps[0].1, edit rng)
+  expect crew.faults == Faults { loss: 1, delay: 2, repeat: 3, crash: 4 }
+
+  _ = perform(edit crew, script.steps[1].1, edit rng)
+  expect crew.faults == Faults { delay: 5 }
+}
+
+test "a sync's summary gives each count its own label" {
+  crew = Crew(Frozen.of(parse(opening).estate), 1)
+  traffic = Traffic { ticks: 1, sent: 2, lost: 3, repeated: 4, crashes: 5 }
+  expect sync_summary(crew, [2, 0], traffic)
+    == "sync cy, ann: agreed after 1 tick (2 sent, 3 lost, 4 repeated, 5 crashes)"
+}
+
+test "improvise takes as many steps as it's asked to" {
+  count = each(0, 1, 30)
+  expect played("improvise {count}").size == count
+}
