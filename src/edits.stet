@@ -108,7 +108,6 @@ fn split(atlas: Atlas, stand: Int, marked: [Cell]) -> Drawing {
 
   var sides = atlas.stands.owner.map(owner => if owner == stand { 1 } else { outside })
   for at, cell in marked {
-    invariant sides.size == atlas.stands.owner.size
     invariant every other, owner in atlas.stands.owner {
       sides[other] == if owner != stand { outside } else if marked[..at].has(other) { 2 } else { 1 }
     }

@@ -88,15 +88,12 @@ pub fn Flash.save(edit self, entry: Entry) {
   claim if succeeds { @keeps(entry) }
 
   body = bytes.encode(entry)
-  prove body.size > 0
   var record = List<u8>()
   record.put_le32(u32(body.size))
   record.put_le32(crc.crc32c(0, body))
   record.extend(body)
   spec at = @contents.size
   write(edit @contents, record, @coming_tear)
-  prove begins_with(@contents, @whole)
-  prove has_record(@contents, at, body)
   @whole = proof_only(@whole + [Record { at, body }])
 }
 

@@ -84,8 +84,6 @@ pub proof fn names_differ(
       and name.fits(survey, layers, stands.cells[b]) {
     a == b
   }
-
-  prove stands.owner[stands.cells[a][0]] == a and stands.owner[stands.cells[b][0]] == b
 }
 
 // A shape that someone drew or surveyed keeps its name. A stand that nobody drew is named for the

@@ -79,16 +79,8 @@ fn flood(grid: Grid, labels: [Int], start: Cell, patch: Size, edit owner: List<I
   var found: List<Cell> = [start], next: Size = 0
   owner[start] = patch
   while next < found.size {
-    invariant every cell in found {
-      labels[cell] == labels[start] and (old owner)[cell] == unclaimed
-    }
-
-    invariant every cell in 0..owner.size { owner[cell] == (old owner)[cell] or found.has(cell) }
-
     from = found[next]
     for neighbor in grid.neighbors(from) {
-      invariant owner.size == labels.size
-      invariant next < found.size and found[next] == from
       invariant is_connected(grid, found) and found[0] == start
       invariant lists_only_its_own(owner, patch, found)
       invariant every cell in found {

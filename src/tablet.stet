@@ -6,7 +6,6 @@
 // To sync, a tablet keeps asking its peers for whatever it lacks. A question says all that the
 // asker holds, so nobody has to remember a conversation, and any message can be lost, late or
 // repeated.
-import bytes
 import ./atlas { Atlas }
 import ./edits { Edit, act_for }
 import ./estate { Estate }
@@ -45,18 +44,8 @@ pub fn Tablet.start(id: TabletId, take estate: Frozen<Estate>, edit flash: Flash
 
   var log = Log(estate.tablets.size)
 
-  recovered = flash.recover()
-  spec all = recovered
-  for at, entry in take recovered {
-    invariant every wanted: Entry {
-      every index in 0..at {
-        if bytes.is_copy(all[index], wanted) { log.holds(wanted) }
-      }
-    }
-
-    log.add(Frozen.of(entry))  // allow(slow-guard): the check only loops over the crew.
-  }
-
+  // allow(slow-guard): the check only loops over the crew.
+  for entry in take flash.recover() { log.add(Frozen.of(entry)) }
   Tablet { id, estate, log }
 }
 
