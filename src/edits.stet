@@ -26,7 +26,7 @@ pub fn act_for(atlas: Atlas, change: Edit) -> Act {
     result is :work(work)
       and work.treatment == treatment
       and any stand, cells in atlas.stands.cells {
-        is_chosen(atlas, choice, stand) and work.cells == cells
+        stand_meant_by(atlas, choice) == stand and work.cells == cells
       }
   }
 
@@ -53,13 +53,6 @@ pub fn act_for(atlas: Atlas, change: Edit) -> Act {
       stand = find(atlas, choice)
       :work(Work { treatment, stand: atlas.names[stand], cells: atlas.stands.cells[stand] })
     }
-  }
-}
-
-spec fn is_chosen(atlas: Atlas, choice: Choice, stand: Int) -> Bool {
-  match choice {
-    :named(name) => atlas.names.get(stand) == name
-    :at(cell) => atlas.stands.owner.get(cell) == stand
   }
 }
 

@@ -20,6 +20,7 @@ pub type Flash {
   coming_tear: Tear? = none,
   whole: ProofOnly<List<Record>> = proof_only([]),  // each that was saved or recovered
 }
+  // Those records stay intact, and no save succeeds until a torn one has been cut off.
   claim begins_with(@contents, @whole)
   claim @coming_tear is not none or @contents.size == end_of(@whole, @whole.size)
 

@@ -16,6 +16,8 @@ pub data Drawing {
   piece_sizes: List<Size>,
 }
 
+// This is true of whatever an edit draws, and naming relies on it to tell when a stand is a whole
+// piece.
 pub spec fn Drawing.has_true_sizes(self) -> Bool {
   (every _, piece in @piece { piece < @piece_sizes.size })
     and every piece, size in @piece_sizes { size == @piece.values().count(each => each == piece) }

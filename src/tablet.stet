@@ -93,7 +93,7 @@ pub fn Tablet.receive(edit self, message: Message, edit flash: Flash) -> Message
   claim before Log.add(_, added) { Flash.save(_, added) returned _ }
   claim if (old self).is_saved_on(old flash) { @is_saved_on(flash) }
 
-  // Entries are passed on just as they were made. None is changed, dropped or made up.
+  // The tablet keeps all that it had, adds only what it heard, and sends only what it holds.
   claim @log.grew_from(old @log)
   claim every entries in @log.by_author {
     every entry in entries {
