@@ -37,6 +37,20 @@ check() {
 check 1000000
 [ "$(grep -c '^[0-9]*\. ' ann)" = 4 ]
 
+# The same size, where one forester cuts out 10,000 clearings while another makes one straight cut.
+# This takes a few seconds, so the limit on CPU time leaves room for a slow machine.
+{
+  echo 'tablets ann bo'
+  survey 1000 1000
+  printf 'ann: split S0x0'
+  for first in a b c d e f g h i j k l m n o p q r s t; do
+    for last in a f k p u; do printf " $first$last%s" $(seq 5 10 1000); done
+  done
+  printf '\nbo: split S0x0 a1:all1\n'
+} > script
+(ulimit -t 30; check 1000000)
+[ "$(grep -c '^[0-9]*\. ' ann)" = 10002 ]
+
 # One forester cuts 104 columns and another 104 rows, so that every cell becomes a stand.
 {
   echo 'tablets ann bo'
