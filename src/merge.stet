@@ -30,20 +30,32 @@ pub fn merge(survey: Patches, layers: Layers) -> Merged {
   claim result.stands.grid == survey.grid
   claim keeps_boundaries(layers, result.stands.owner)
 
+  // One large group can have thousands of seams, so no step of the loop goes through its cells.
   overlaps = intersect(survey, layers)
   var group = copy overlaps.owner, members = copy overlaps.cells, refusals = List<Refusal>()
+  var sampled = overlaps.cells.map(cells => samples(layers, cells))
   for seam in seams(overlaps, layers) {
-    invariant lists_members(group, members)
+    invariant lists_members(group, members) and sampled.size == members.size
+    invariant every cell, id in group { has_sample_of(layers, sampled[id], cell) }
     invariant keeps_boundaries(layers, group)
 
     near = group[seam.near]
     far = group[seam.far]
     if near == far { continue }
 
-    match boundary_across(layers, members[near], members[far]) {
-      some(split) => refusals.push(Refusal { near: seam.near, far: seam.far, split })
-      none => join(edit group, edit members, near, far)
+    if boundary_across(layers, sampled[near], sampled[far]) is some(split) {
+      refusals.push(Refusal { near: seam.near, far: seam.far, split })
+      continue
     }
+
+    (larger, smaller) = if members[near].size < members[far].size {
+      (far, near)
+    } else {
+      (near, far)
+    }
+
+    sampled[larger] = samples(layers, sampled[near] + sampled[far])
+    join(edit group, edit members, larger, smaller)
   }
 
   Merged { stands: Patches.of(survey.grid, group), refusals }
@@ -101,23 +113,22 @@ fn seams(overlaps: Patches, layers: Layers) -> List<Seam> {
 // Finds a split that keeps any of these cells apart from any of those.
 fn boundary_across(layers: Layers, these: [Cell], those: [Cell]) -> Size? {
   claim if result is none {
-    every a in these {
-      every b in those {
-        may_share_a_stand(layers.history, a, b) and may_share_a_stand(layers.history, b, a)
+    every a: Cell {
+      every b: Cell {
+        if has_sample_of(layers, these, a) and has_sample_of(layers, those, b) {
+          may_share_a_stand(layers.history, a, b) and may_share_a_stand(layers.history, b, a)
+        }
       }
     }
   }
 
-  // Cells under all the same shapes are kept apart from the same cells, so samples are enough.
-  near_samples = samples(layers, these)
-  far_samples = samples(layers, those)
-  for done, near in near_samples {
-    invariant every a in near_samples[..done] {
-      every b in far_samples { may_share_a_stand(layers.history, a, b) }
+  for done, near in these {
+    invariant every a in these[..done] {
+      every b in those { may_share_a_stand(layers.history, a, b) }
     }
 
-    for at, far in far_samples {
-      invariant every b in far_samples[..at] { may_share_a_stand(layers.history, near, b) }
+    for at, far in those {
+      invariant every b in those[..at] { may_share_a_stand(layers.history, near, b) }
 
       if layers.boundary_between(near, far) is some(split) { return split }
     }
@@ -126,13 +137,15 @@ fn boundary_across(layers: Layers, these: [Cell], those: [Cell]) -> Size? {
   none
 }
 
+// Cells under all the same shapes are kept apart from the same cells, so one can stand for another.
+spec fn has_sample_of(layers: Layers, sampled: [Cell], cell: Cell) -> Bool {
+  cell < layers.over.size and any sample in sampled { layers.over.get(sample) == layers.over[cell] }
+}
+
 // One cell for each history among these cells, so that large stands needn't be compared cell by
 // cell.
 fn samples(layers: Layers, cells: [Cell]) -> List<Cell> {
-  claim every cell in result { cell < layers.over.size }
-  claim every cell in cells {
-    cell < layers.over.size and any sample in result { layers.over[sample] == layers.over[cell] }
-  }
+  claim every cell in cells { has_sample_of(layers, result, cell) }
 
   var histories = Set<List<Shape>>(), found = List<Cell>()
   for cell in cells {
