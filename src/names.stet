@@ -62,9 +62,9 @@ pub fn name_stands(survey: Patches, layers: Layers, stands: Patches) -> List<Nam
   claim result.size == stands.cells.size
   claim every stand, name in result { name.fits(survey, layers, stands.cells[stand]) }
 
-  var piece_cells: PieceCells = Map(), names = List<Name>()
+  var piece_cells: PieceCells = Map(), divided: Divided = Set(), names = List<Name>()
   for cells in stands.cells {
-    names.push(stand_name(survey, layers, cells, edit piece_cells))
+    names.push(stand_name(survey, layers, cells, edit piece_cells, edit divided))
   }
 
   names
@@ -93,6 +93,7 @@ fn stand_name(
   layers: Layers,
   cells: [Cell],
   edit piece_cells: PieceCells,
+  edit divided: Divided,
 ) -> Name {
   proved require cells.all_distinct(cell => cell) and is_cache_of(layers, piece_cells)
   claim is_cache_of(layers, piece_cells)
@@ -112,8 +113,14 @@ fn stand_name(
 
   // A combination that made no difference to this stand doesn't rename it.
   pieces = shapes.filter(shape => not layers.history[shape.entry].is_combination())
-  if is_whole_overlap(layers, pieces, cells, edit piece_cells) { return :overlap(pieces) }
-  if is_whole_overlap(layers, shapes, cells, edit piece_cells) { return :overlap(shapes) }
+  if is_whole_overlap(layers, pieces, cells, edit piece_cells, edit divided) {
+    return :overlap(pieces)
+  }
+
+  if is_whole_overlap(layers, shapes, cells, edit piece_cells, edit divided) {
+    return :overlap(shapes)
+  }
+
   :made_from(shapes, cells[0])
 }
 
@@ -160,6 +167,7 @@ fn is_whole_overlap(
   shapes: [Shape],
   cells: [Cell],
   edit piece_cells: PieceCells,
+  edit divided: Divided,
 ) -> Bool {
   proved require cells.all_distinct(cell => cell) and is_cache_of(layers, piece_cells)
   claim is_cache_of(layers, piece_cells)
@@ -167,7 +175,9 @@ fn is_whole_overlap(
 
   smallest =
     shapes.min_by(shape => drawing_of(layers, shape).piece_sizes[shape.piece]) else return false
-  if not cells.all(cell => covered_by_all(layers, shapes, cell)) { return false }
+  if divided.has(shapes) or not cells.all(cell => covered_by_all(layers, shapes, cell)) {
+    return false
+  }
 
   if not piece_cells.has(smallest.entry) {
     piece_cells[smallest.entry] = cells_by_piece(drawing_of(layers, smallest))
@@ -182,8 +192,14 @@ fn is_whole_overlap(
   spec common = candidates.filter(cell => covered_by_all(layers, shapes, cell))
   prove every cell in cells { common.has(cell) }
   proof same_cells(cells, common)
-  candidates.count(cell => covered_by_all(layers, shapes, cell)) == cells.size
+  is_whole = candidates.count(cell => covered_by_all(layers, shapes, cell)) == cells.size
+  if not is_whole { divided.add(shapes) }
+  is_whole
 }
+
+// Shapes whose common ground was found to lie in several stands, so that it's none of theirs. Two
+// large pieces can cross in thousands of places, and would otherwise be read through for each.
+type Divided = Set<List<Shape>>
 
 fn covered_by_all(layers: Layers, shapes: [Shape], cell: Cell) -> Bool {
   claim result == every shape in shapes { is_in(layers, shape, cell) }
