@@ -3,6 +3,8 @@ import ./script { parse }
 
 const opening = "tablets ann bo cy\nrow A A A B\n"
 
+data OutputLost {}
+
 fn played(steps: Str, seed: Int = 1) -> List<Text> {
   var output = ""
   play(parse(opening + steps), seed, said => output.add(said))
@@ -44,4 +46,14 @@ test "a sync's summary gives each count its own label" {
 test "improvise takes as many steps as it's asked to" {
   count = each(0, 1, 30)
   expect played("improvise {count}").size == count
+}
+
+test "an improvised season is told as it goes, and stops once its output is lost" {
+  var told = List<Text>()
+  expect play(parse(opening + "improvise 300"), 1, said => {
+    told.push(said)
+    if told.size == 3 { fail OutputLost {} }
+  }) fails OutputLost {}
+
+  expect told.map(said => said.lines().size) == [1, 1, 1]
 }
