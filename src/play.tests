@@ -57,3 +57,30 @@ test "an improvised season is told as it goes, and stops once its output is lost
 
   expect told.map(said => said.lines().size) == [1, 1, 1]
 }
+
+type Few = Int where 0 <= it <= 9
+type Line = plant | crash | crash_during | show | faults | sync | improvise(Few)
+
+test "each step of any script is told by itself" (lines: List<Line>) {
+  var script = "", steps = 0
+  for line in lines {
+    steps += if line is :improvise(count) { count } else { 1 }
+    script.add(match line {
+      :plant => "ann: plant @a1\n"
+      :crash => "bo: crash\n"
+      :crash_during => "cy: crash during thin @d1\n"
+      :show => "bo: show\n"
+      :faults => "faults loss 20\n"
+      :sync => "sync\n"
+      :improvise(count) => "improvise {count}\n"
+    })
+  }
+
+  var told = 0
+  play(parse(opening + script), 1, said => {
+    told += 1
+    expect said.lines().size <= 1 or said.starts_with("\nThe map on ")
+  })
+
+  expect told == steps
+}
