@@ -1,6 +1,7 @@
 // Carries out a script on a simulated crew, and tells what happens.
 import random
 import ./crew { Crew, Traffic }
+import ./edits { Mistake }
 import ./improvise { random_step }
 import ./log { TabletId }
 import ./report { confirmation, report }
@@ -13,50 +14,41 @@ pub fn play<E>(script: Script, seed: Int, say: fn(Str) fails E) {
   // This is separate from the crew's generator, which only decides faults.
   var rng = random.stream(seed, 1)
   for (number, step) in script.steps {
-    said = perform(edit crew, step, edit rng) catch mistake {
+    perform(edit crew, step, edit rng, say) catch Mistake(mistake) {
       fail BadLine { number, reason: mistake.message() }
     }
-
-    say(said)
   }
 }
 
-// Returns the lines to print.
-pub fn perform(edit crew: Crew, step: Step, edit rng: random.Rng) -> Text {
+// Each step's lines are said as soon as it's over, so nobody has to wait for a long season to end.
+pub fn perform<E>(edit crew: Crew, step: Step, edit rng: random.Rng, say: fn(Str) fails E) {
   match step {
     :make(id, change) => {
       entry = crew.make(id, change)
-      "{confirmation(crew.estate, entry)}\n"
+      say("{confirmation(crew.estate, entry)}\n")
     }
     :crash(id, none) => {
       crew.crash(id)
-      "{crew.estate.tablets[id]} crashes, and restarts with {entries_held(crew, id)}\n"
+      say("{crew.estate.tablets[id]} crashes, and restarts with {entries_held(crew, id)}\n")
     }
     :crash(id, some(change)) => {
       survived = crew.crash_during(id, change)
-      "{crew.estate.tablets[id]} crashes while saving, and {fate_of_edit(crew, id, survived)}\n"
+      fate = fate_of_edit(crew, id, survived)
+      say("{crew.estate.tablets[id]} crashes while saving, and {fate}\n")
     }
     :show(id) => {
       atlas = crew.atlas(id)
       heading = "The map on {crew.estate.tablets[id]}'s tablet, from {entries_held(crew, id)}"
-      "\n{heading}\n\n{report(crew.estate, atlas)}\n"
+      say("\n{heading}\n\n{report(crew.estate, atlas)}\n")
     }
-    :faults(faults) => {
-      crew.faults = faults
-      ""
-    }
+    :faults(faults) => crew.faults = faults
     :sync(group, max_ticks) => {
       traffic = crew.sync(group, max_ticks)
-      "{sync_summary(crew, group, traffic)}\n"
+      say("{sync_summary(crew, group, traffic)}\n")
     }
-    :improvise(count) => {
-      var said = ""
-      for _ in 0..count {
-        next = random_step(edit crew, edit rng)
-        said.add(perform(edit crew, next, edit rng))
-      }
-
-      said
+    :improvise(count) => for _ in 0..count {
+      next = random_step(edit crew, edit rng)
+      perform(edit crew, next, edit rng, say)
     }
   }
 }

@@ -29,10 +29,10 @@ test "an edit that survives a crash is confirmed by its own name, with all its p
 test "each fault that a script names is set, and lasts until the next such line" {
   script = parse(opening + "faults loss 1 delay 2 repeat 3 crash 4\nfaults delay 5")
   var crew = Crew(Frozen.of(script.estate), 1), rng = random.new(1)
-  _ = perform(edit crew, script.steps[0].1, edit rng)
+  perform(edit crew, script.steps[0].1, edit rng, _ => {})
   expect crew.faults == Faults { loss: 1, delay: 2, repeat: 3, crash: 4 }
 
-  _ = perform(edit crew, script.steps[1].1, edit rng)
+  perform(edit crew, script.steps[1].1, edit rng, _ => {})
   expect crew.faults == Faults { delay: 5 }
 }
 
@@ -64,7 +64,12 @@ type Line = plant | crash | crash_during | show | faults | sync | improvise(Few)
 test "each step of any script is told by itself" (lines: List<Line>) {
   var script = "", steps = 0
   for line in lines {
-    steps += if line is :improvise(count) { count } else { 1 }
+    steps += match line {
+      :improvise(count) => count
+      :faults => 0  // This has nothing to tell.
+      else => 1
+    }
+
     script.add(match line {
       :plant => "ann: plant @a1\n"
       :crash => "bo: crash\n"

@@ -106,7 +106,8 @@ fn play_season(survey: Str, seed: Int, steps: Int) {
       }
 
       view = view_of(edit crew, tablet)
-      said = perform(edit crew, :show(tablet), edit rng)
+      var said = ""
+      perform(edit crew, :show(tablet), edit rng, lines => said.add(lines))
       (heading, some(report)) = said.trim_start().cut('\n') else panic("a map has a heading")
       expect heading.starts_with("The map on {model.crew[tablet]}'s tablet, from {tally.sum()} ")
       if shown.get(tally) is some(earlier) {
