@@ -45,4 +45,6 @@ if [ -w /dev/full ]; then
   printf 'tablets ann\nrow A\nann: show\n' > script
   expect_exit 3 sh -c '"$PROGRAM" script > /dev/full'
   expect_text err 'the output is incomplete'
+  expect_exit 3 sh -c '"$PROGRAM" --help > /dev/full'
+  expect_text err 'the output is incomplete'
 fi
