@@ -52,3 +52,13 @@ test "a mistake in a step" {
   )
   expect complaint(opening + line).starts_with("4: {reason}")
 }
+
+// How much a parsed script holds, measured by writing its steps out.
+fn size_held(script: Script) -> Size { "{script.steps}".size }
+
+fn square_survey(side: Size) -> Text { "tablets ann\n" + "row{" A".repeat(side)}\n".repeat(side) }
+
+test "a split doesn't hold every cell of every rectangle that it marks" {
+  line = "ann: split A" + " a2:z26".repeat(100)
+  expect size_held(parse(square_survey(26) + line)) <= 10 * line.size
+}
