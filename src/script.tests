@@ -1,3 +1,5 @@
+import ./grid { letters }
+
 const opening = "tablets ann bo cy\nrow A A B\nrow A A B\n"
 
 fn step(line: Str) -> Step { parse(opening + line).steps[0].1 }
@@ -61,4 +63,21 @@ fn square_survey(side: Size) -> Text { "tablets ann\n" + "row{" A".repeat(side)}
 test "a split doesn't hold every cell of every rectangle that it marks" {
   line = "ann: split A" + " a2:z26".repeat(100)
   expect size_held(parse(square_survey(26) + line)) <= 10 * line.size
+}
+
+type Column = Size where it < 26
+type Row = Size where 1 <= it <= 26
+
+test "what any edit holds goes by its words, and not by the ground that they cover" (
+  spots: List<(Column, Row)>,
+) {
+  cells = ["a1", "z26"] + spots.map(((column, row)) => "{letters(column)}{row}")
+  edit_words = each(
+    "split A " + cells.join(" "),
+    "split @a1 " + cells.map(cell => "{cell}:m13").join(" "),
+    "combine " + cells.map(cell => "@{cell}").join(" "),
+    "plant @{cells[cells.size - 1]}",
+  )
+  line = each("ann: ", "ann: crash during ") + edit_words
+  expect size_held(parse(square_survey(26) + line)) <= 20 * line.size
 }
