@@ -1,4 +1,4 @@
-import ./sketches { estate_of }
+import ./sketches { estate_of, marks }
 
 const storm = Faults { loss: 50, delay: 50, repeat: 30, crash: 20 }
 
@@ -9,8 +9,8 @@ fn crew_of_three(seed: Int) -> Crew {
 test "three foresters edit the same stand at once, and sync through a storm" {
   var crew = crew_of_three(each(0..50))
   crew.faults = storm
-  _ = crew.make(0, :split(:named("A"), [0, 3]))
-  _ = crew.make(1, :split(:named("A"), [0, 1]))
+  _ = crew.make(0, :split(:named("A"), marks([0, 3])))
+  _ = crew.make(1, :split(:named("A"), marks([0, 1])))
   _ = crew.make(2, :combine([:named("A"), :named("B")]))
   _ = crew.sync(crew.everyone())
 

@@ -1,13 +1,13 @@
 // Turns what a forester asks for into an act on cells, using the map that they see.
 import ./atlas { Atlas }
-import ./grid { Cell }
+import ./grid { Cell, Grid, Rectangle }
 import ./log { Act, Drawing, Treatment, Work }
 import ./patches { Patches }
 
 pub type Choice = named(Text) | at(Cell)
 
 pub type Edit =
-  | split(stand: Choice, marked: List<Cell>)  // separate the marked cells from the rest
+  | split(stand: Choice, marked: List<Rectangle>)  // separate the marked cells from the rest
   | combine(stands: List<Choice>)
   | treat(Treatment, stand: Choice)
 
@@ -34,7 +34,7 @@ pub fn act_for(atlas: Atlas, change: Edit) -> Act {
   claim if succeeds and change is :split(choice, marked) {
     result is :drawing(drawing)
       and covers_just(drawing, atlas, [choice])
-      and keeps_sides_apart(drawing, marked)
+      and keeps_sides_apart(drawing, atlas.stands.grid, marked)
   }
 
   // A combination is one shape, which covers just the chosen stands.
@@ -71,10 +71,14 @@ spec fn covers_just(drawing: Drawing, atlas: Atlas, choices: [Choice]) -> Bool {
   }
 }
 
-spec fn keeps_sides_apart(drawing: Drawing, marked: [Cell]) -> Bool {
+spec fn is_marked(grid: Grid, marked: [Rectangle], cell: Cell) -> Bool {
+  any rectangle in marked { grid.is_inside(rectangle, cell) }
+}
+
+spec fn keeps_sides_apart(drawing: Drawing, grid: Grid, marked: [Rectangle]) -> Bool {
   every a, piece_of_a in drawing.piece {
     every b, piece_of_b in drawing.piece {
-      if piece_of_a == piece_of_b { marked.has(a) == marked.has(b) }
+      if piece_of_a == piece_of_b { is_marked(grid, marked, a) == is_marked(grid, marked, b) }
     }
   }
 }
@@ -88,9 +92,9 @@ fn find(atlas: Atlas, choice: Choice) -> Int {
   }
 }
 
-fn split(atlas: Atlas, stand: Int, marked: [Cell]) -> Drawing {
+fn split(atlas: Atlas, stand: Int, marked: [Rectangle]) -> Drawing {
   claim if succeeds {
-    keeps_sides_apart(result, marked) and result.has_true_sizes()
+    keeps_sides_apart(result, atlas.stands.grid, marked) and result.has_true_sizes()
   }
 
   claim if succeeds {
@@ -100,17 +104,35 @@ fn split(atlas: Atlas, stand: Int, marked: [Cell]) -> Drawing {
   }
 
   var sides = atlas.stands.owner.map(owner => if owner == stand { 1 } else { outside })
-  for at, cell in marked {
-    invariant every other, owner in atlas.stands.owner {
-      sides[other] == if owner != stand { outside } else if marked[..at].has(other) { 2 } else { 1 }
+  for at, rectangle in marked {
+    invariant every cell, owner in atlas.stands.owner {
+      sides[cell]
+        == if owner != stand {
+          outside
+        } else if is_marked(atlas.stands.grid, marked[..at], cell) {
+          2
+        } else {
+          1
+        }
     }
 
-    if sides[cell] != outside { sides[cell] = 2 }
+    mark(atlas.stands.grid.cells_in(rectangle), edit sides)
   }
 
   drawing = draw(atlas, [stand], sides)
   if drawing.piece_sizes.size < 2 { fail Mistake.one_side_only(atlas.names[stand]) }
   drawing
+}
+
+fn mark(cells: [Cell], edit sides: List<Int>) {
+  claim sides.size == (old sides).size
+  claim every cell, side in old sides {
+    sides[cell] == if side != outside and cells.has(cell) { 2 } else { side }
+  }
+
+  for cell in cells {
+    if sides[cell] != outside { sides[cell] = 2 }
+  }
 }
 
 fn combine(atlas: Atlas, choices: [Choice]) -> Drawing {

@@ -1,5 +1,5 @@
 import ./log { Log }
-import ./sketches { estate_of, sketch }
+import ./sketches { estate_of, marks, sketch }
 
 fn act(change: Edit) -> Act {
   act_for(Atlas.of(estate_of(["ann"], "AAAB CCDB"), Log(1)), change)
@@ -12,8 +12,13 @@ fn draws(change: Edit, picture: Str) -> Bool {
 }
 
 test "a split makes a piece of each patch, and ignores marks outside the stand" {
-  expect draws(:split(:named("A"), [2, 3, 6]), "001. ....")
-  expect draws(:split(:at(0), [1]), "012. ....")
+  expect draws(:split(:named("A"), marks([2, 3, 6])), "001. ....")
+  expect draws(:split(:at(0), marks([1])), "012. ....")
+}
+
+test "a split's rectangles can overlap, and reach outside the stand" {
+  marked = [Rectangle { corner: 7, opposite: 2 }, Rectangle { corner: 1, opposite: 2 }]
+  expect draws(:split(:named("A"), marked), "011. ....")
 }
 
 test "a combination can reach a stand through another" {
@@ -27,8 +32,8 @@ test "work is recorded on the cells that the forester sees" {
 
 test "edits that make no sense are refused" {
   expect act(:treat(:planting, :named("E"))) fails Mistake.unknown_stand("E")
-  expect act(:split(:named("A"), [3])) fails Mistake.one_side_only("A")
-  expect act(:split(:named("A"), [0, 1, 2])) fails Mistake.one_side_only("A")
+  expect act(:split(:named("A"), marks([3]))) fails Mistake.one_side_only("A")
+  expect act(:split(:named("A"), marks([0, 1, 2]))) fails Mistake.one_side_only("A")
   expect act(:combine([:named("A"), :at(1)])) fails Mistake.too_few_stands
   expect act(:combine([:named("B"), :named("C")])) fails Mistake.not_adjoining
 }

@@ -52,11 +52,37 @@ pub fn Grid.cell_named(self, name: Str) -> Cell? {
   (Int(row) - 1) * @width + column - 1
 }
 
-// The cells of the rectangle that has these two at opposite corners.
-pub fn Grid.rectangle(self, a: Cell, b: Cell) -> List<Cell> {
+// The corners can be either pair, and are both the same for one cell.
+pub data Rectangle { corner: Cell, opposite: Cell }
+
+pub fn Rectangle.of_cell(cell: Cell) -> Rectangle { Rectangle { corner: cell, opposite: cell } }
+
+pub spec fn Grid.is_inside(self, rectangle: Rectangle, cell: Cell) -> Bool {
+  is_between(cell / @width, rectangle.corner / @width, rectangle.opposite / @width)
+    and is_between(cell % @width, rectangle.corner % @width, rectangle.opposite % @width)
+}
+
+spec fn is_between(n: Int, a: Int, b: Int) -> Bool { a <= n <= b or b <= n <= a }
+
+pub fn Grid.cells_in(self, rectangle: Rectangle) -> List<Cell> {
+  claim every cell: Cell { result.has(cell) == @is_inside(rectangle, cell) }
+
+  (a, b) = (rectangle.corner, rectangle.opposite)
+  (top, bottom) = (min(a / @width, b / @width), max(a / @width, b / @width))
+  (left, right) = (min(a % @width, b % @width), max(a % @width, b % @width))
   var cells = List<Cell>()
-  for row in min(a, b) / @width..=max(a, b) / @width {
-    for column in min(a % @width, b % @width)..=max(a % @width, b % @width) {
+  for row in top..bottom + 1 {
+    invariant every cell: Cell {
+      cells.has(cell) == (top <= cell / @width < row and left <= cell % @width <= right)
+    }
+
+    for column in left..right + 1 {
+      invariant every cell: Cell {
+        cells.has(cell)
+          == ((top <= cell / @width < row and left <= cell % @width <= right)
+            or (cell / @width == row and left <= cell % @width < column))
+      }
+
       cells.push(row * @width + column)
     }
   }

@@ -21,6 +21,6 @@ test "a name that's off the grid is refused" {
 }
 
 test "a rectangle can be given by either pair of corners" {
-  expect small.rectangle(1, 5) == [1, 2, 4, 5]
-  expect small.rectangle(4, 2) == [1, 2, 4, 5]
+  expect small.cells_in(Rectangle { corner: 1, opposite: 5 }) == [1, 2, 4, 5]
+  expect small.cells_in(Rectangle { corner: 4, opposite: 2 }) == [1, 2, 4, 5]
 }

@@ -3,7 +3,7 @@ import random
 import ./atlas { Atlas }
 import ./crew { Crew }
 import ./edits { Edit }
-import ./grid { Cell }
+import ./grid { Cell, Rectangle }
 import ./script { Step }
 
 pub fn random_step(edit crew: Crew, edit rng: random.Rng) -> Step {
@@ -37,7 +37,7 @@ fn random_split(atlas: Atlas, cell: Cell, edit rng: random.Rng) -> Edit? {
   grid = atlas.stands.grid
   cells = atlas.stands.cells[atlas.stands.owner[cell]]
   corner = cells[rng.below(cells.size)]
-  box = Set.of(grid.rectangle(cell, corner))
+  box = Set.of(grid.cells_in(Rectangle { corner, opposite: cell }))
   marked = match rng.below(5) {
     0 | 1 => cells.filter(other => other % grid.width <= cell % grid.width)
     2 | 3 => cells.filter(other => other / grid.width <= cell / grid.width)
@@ -45,7 +45,7 @@ fn random_split(atlas: Atlas, cell: Cell, edit rng: random.Rng) -> Edit? {
   }
 
   if marked.size == cells.size { return none }
-  :split(:named(name_at(atlas, cell)), marked)
+  :split(:named(name_at(atlas, cell)), marked.map(each => Rectangle.of_cell(each)))
 }
 
 // Combines the stand with one or two of its neighbors.

@@ -1,6 +1,7 @@
 // A slow, plain model for the seasons to check against: a list of what each forester did and had
 // seen. It shares no logic with the code.
 import ./edits { Choice, Edit }
+import ./grid { Rectangle }
 import ./log { Treatment }
 
 // `seen` has positions in the season's list of deeds. Work has one shape, and draws nothing.
@@ -77,12 +78,17 @@ pub fn Model.deed(self, author: Int, take seen: Set<Int>, view: View, change: Ed
   }
 }
 
-fn Model.pieces(self, stand: Set<Int>, marked: [Size]) -> List<Set<Int>> {
+fn Model.is_inside(self, rectangle: Rectangle, cell: Int) -> Bool {
+  (a, b) = (rectangle.corner, rectangle.opposite)
+  (cell % @width - a % @width) * (cell % @width - b % @width) <= 0
+    and (cell / @width - a / @width) * (cell / @width - b / @width) <= 0
+}
+
+fn Model.pieces(self, stand: Set<Int>, rectangles: [Rectangle]) -> List<Set<Int>> {
+  marked = stand.filter(cell => rectangles.any(rectangle => @is_inside(rectangle, cell)))
   var pieces = List<Set<Int>>()
   for start in stand {
-    pieces.push_unique(
-      @reach(start, (a, b) => stand.has(b) and marked.has(Size(a)) == marked.has(Size(b)))
-    )
+    pieces.push_unique(@reach(start, (a, b) => stand.has(b) and marked.has(a) == marked.has(b)))
   }
 
   pieces

@@ -1,5 +1,5 @@
 import ./crew { Crew }
-import ./sketches { estate_of }
+import ./sketches { estate_of, marks }
 
 // Ann plants A twice and thins C. Bo, unaware, combines A and B and splits off the top row.
 fn crew_after_a_redrawing() -> Crew {
@@ -8,7 +8,7 @@ fn crew_after_a_redrawing() -> Crew {
   _ = crew.make(0, :treat(:planting, :named("A")))
   _ = crew.make(0, :treat(:thinning, :named("C")))
   _ = crew.make(1, :combine([:named("A"), :named("B")]))
-  _ = crew.make(1, :split(:named("bo1"), [0, 1, 2]))
+  _ = crew.make(1, :split(:named("bo1"), marks([0, 1, 2])))
   _ = crew.sync([0, 1])
   crew
 }

@@ -1,10 +1,10 @@
 import ./crew { Crew }
-import ./sketches { estate_of }
+import ./sketches { estate_of, marks }
 
 test "each edit is confirmed, and the report follows a split that met a combination" {
   var crew = Crew(Frozen.of(estate_of(["ann", "bo"], "AAB AAB AAB")), 1)
   entries = [
-    crew.make(0, :split(:named("A"), [0, 1])),
+    crew.make(0, :split(:named("A"), marks([0, 1]))),
     crew.make(0, :treat(:planting, :named("ann1b"))),
     crew.make(1, :combine([:named("A"), :named("B")])),
     crew.make(1, :treat(:thinning, :named("bo1"))),
@@ -50,7 +50,7 @@ test "each edit is confirmed, and the report follows a split that met a combinat
 
 test "a combination that happened isn't blamed for one beside it that didn't" {
   var crew = Crew(Frozen.of(estate_of(["ann", "bo"], "AAB AAC")), 1)
-  _ = crew.make(0, :split(:named("A"), [0, 1]))
+  _ = crew.make(0, :split(:named("A"), marks([0, 1])))
   _ = crew.make(0, :combine([:named("ann1a"), :named("B")]))
   _ = crew.make(1, :combine([:named("A"), :named("C")]))
   _ = crew.sync([0, 1])

@@ -2,7 +2,7 @@
 import ./crew { Faults, Percent }
 import ./edits { Choice, Edit }
 import ./estate { Estate, SurveyName, TabletName }
-import ./grid { Cell, Grid }
+import ./grid { Cell, Grid, Rectangle }
 import ./log { TabletId, Treatment }
 
 pub type Step =
@@ -131,7 +131,7 @@ fn parse_edit(grid: Grid, words: [Text]) -> Edit {
 
   match words {
     ["split", stand, _, ..] =>
-      :split(parse_choice(grid, stand), words[2..].flat_map(word => parse_area(grid, word)))
+      :split(parse_choice(grid, stand), words[2..].map(word => parse_area(grid, word)))
     ["combine", _, _, ..] => :combine(words[1..].map(word => parse_choice(grid, word)))
     else => fail unreadable(
       "expected split STAND CELLS..., combine STAND STAND..., plant STAND or thin STAND"
@@ -144,9 +144,9 @@ fn parse_choice(grid: Grid, word: Str) -> Choice {
 }
 
 // One cell, such as b2, or a rectangle, such as a1:c4.
-fn parse_area(grid: Grid, word: Str) -> List<Cell> {
+fn parse_area(grid: Grid, word: Str) -> Rectangle {
   (corner, opposite) = word.cut(':')
-  grid.rectangle(parse_cell(grid, corner), parse_cell(grid, opposite else corner))
+  Rectangle { corner: parse_cell(grid, corner), opposite: parse_cell(grid, opposite else corner) }
 }
 
 fn parse_cell(grid: Grid, name: Str) -> Cell {

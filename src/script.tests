@@ -10,7 +10,8 @@ fn complaint(text: Str) -> Text {
 }
 
 test "each kind of line" {
-  expect step("bo: split A b2:a2 b1  # a comment") == :make(1, :split(:named("A"), [3, 4, 1]))
+  expect step("bo: split A b2:a2 b1  # a comment")
+    == :make(1, :split(:named("A"), [Rectangle { corner: 4, opposite: 3 }, Rectangle.of_cell(1)]))
   expect step("ann: combine A @c2") == :make(0, :combine([:named("A"), :at(5)]))
   expect step("ann: plant a+b@c1") == :make(0, :treat(:planting, :named("a+b@c1")))
   expect step("cy: crash during thin B") == :crash(2, :treat(:thinning, :named("B")))

@@ -1,6 +1,6 @@
 // Helps tests write surveys and drawings as pictures.
 import ./estate { Estate, SurveyName, TabletName }
-import ./grid { Cell, Grid }
+import ./grid { Cell, Grid, Rectangle }
 import ./log { Drawing, Entry, TabletId, Tally }
 
 // The picture has a digit for each cell that's in a piece, and a dot for each other cell. Spaces
@@ -16,6 +16,9 @@ pub fn sketch(author: TabletId, take seen: Tally, picture: Str) -> Frozen<Entry>
 
   Frozen.of(Entry { author, seen, act: :drawing(Drawing { replaces: [], piece, piece_sizes }) })
 }
+
+// Marks each of these cells by itself.
+pub fn marks(cells: [Cell]) -> List<Rectangle> { cells.map(cell => Rectangle.of_cell(cell)) }
 
 // The picture has a capital letter for each cell, and spaces separate its rows.
 pub fn estate_of(take tablets: List<TabletName>, picture: Str) -> Estate {

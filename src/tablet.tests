@@ -1,5 +1,5 @@
 import ./journal { PowerCut, Tear }
-import ./sketches { estate_of }
+import ./sketches { estate_of, marks }
 
 type Device { tablet: Tablet, flash: Flash }
 
@@ -22,7 +22,7 @@ fn Device.answer_for(edit self, asker: Device) -> Message {
 
 test "answers can be repeated or early, and what they bring survives a crash" {
   var ann = Device(0), bo = Device(1)
-  ann.make(:split(:named("A"), [0]))
+  ann.make(:split(:named("A"), marks([0])))
   first = ann.answer_for(bo)
   ann.make(:combine([:named("ann1b"), :named("B")]))
   second = ann.hear(:question([1, 0])) else panic("ann2 is new")
@@ -39,7 +39,7 @@ test "answers can be repeated or early, and what they bring survives a crash" {
 test "an edit that wasn't saved is never sent" {
   var ann = Device(0)
   ann.flash.fail_next_write(Tear { unwritten: 5, leaves_zeros: false })
-  expect ann.make(:split(:named("A"), [0])) fails PowerCut {}
+  expect ann.make(:split(:named("A"), marks([0]))) fails PowerCut {}
   expect ann.hear(:question([0, 0])) is none
 
   ann.restart()
