@@ -58,6 +58,13 @@ pub fn Crew.new(take estate: Frozen<Estate>, seed: Int) -> Crew {
 pub fn Crew.everyone(self) -> List<TabletId> { List.filled_by(@devices.size, id => Size(id)) }
 pub fn Crew.log(self, id: TabletId) -> read Log { @devices[id].tablet.log }
 
+// Every tablet still holds all that it held.
+spec fn Crew.lost_nothing_since(self, earlier: Crew) -> Bool {
+  @devices.size == earlier.devices.size and every id, device in earlier.devices {
+    @devices[id].tablet.log.holds_all_of(device.tablet.log)
+  }
+}
+
 pub fn Crew.atlas(edit self, id: TabletId) -> Frozen<Atlas> {
   claim identical(result, Atlas.of(@estate, @log(id)))
 
@@ -65,6 +72,9 @@ pub fn Crew.atlas(edit self, id: TabletId) -> Frozen<Atlas> {
 }
 
 pub fn Crew.make(edit self, id: TabletId, change: Edit) -> Frozen<Entry> {
+  claim @lost_nothing_since(old self)
+  claim if succeeds { @log(id).holds(result) }
+
   edit device = @devices[id]
   device.tablet.make(change, edit device.flash) catch PowerCut {} {
     panic("no power cut was arranged")
@@ -73,7 +83,7 @@ pub fn Crew.make(edit self, id: TabletId, change: Edit) -> Frozen<Entry> {
 
 // Throws away the tablet's memory, and starts it again from its flash.
 pub fn Crew.crash(edit self, id: TabletId) {
-  claim @log(id).holds_all_of((old self).log(id))
+  claim @lost_nothing_since(old self)
 
   edit device = @devices[id]
   device.tablet = Tablet.start(id, @estate, edit device.flash)
@@ -81,6 +91,8 @@ pub fn Crew.crash(edit self, id: TabletId) {
 
 // Cuts the power as the tablet saves an edit, and returns whether the edit survived.
 pub fn Crew.crash_during(edit self, id: TabletId, change: Edit) -> Bool {
+  claim @lost_nothing_since(old self)
+
   made_before = @log(id).tally()[id]
   @arrange_power_cut(id)
   edit device = @devices[id]
@@ -100,6 +112,11 @@ pub fn Crew.agree(self, group: [TabletId]) -> Bool {
 // Brings these tablets into range of each other, until they agree or the ticks run out. Messages
 // that are still in flight then turn up when their sender and receiver next meet.
 pub fn Crew.sync(edit self, group: [TabletId], max_ticks: Size? = none) -> Traffic {
+  claim @lost_nothing_since(old self)
+  claim result.ticks == max_ticks or every a in group {
+    every b in group { @log(a).tally() == @log(b).tally() }
+  }
+
   var traffic = Traffic {}
   while not @agree(group) and traffic.ticks != max_ticks {
     for at, from in group {
@@ -120,6 +137,8 @@ fn Crew.send(edit self, take packet: Packet, edit traffic: Traffic) {
 }
 
 fn Crew.deliver(edit self, group: [TabletId], edit traffic: Traffic) {
+  claim @lost_nothing_since(old self)
+
   var packets = replace(edit @in_flight, [])
   @rng.shuffle(edit packets)
   for packet in take packets {
@@ -137,6 +156,8 @@ fn Crew.deliver(edit self, group: [TabletId], edit traffic: Traffic) {
 }
 
 fn Crew.arrive(edit self, packet: Packet, edit traffic: Traffic) {
+  claim @lost_nothing_since(old self)
+
   will_crash = @happens(@faults.crash)
   if will_crash { @arrange_power_cut(packet.to) }
 
