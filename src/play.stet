@@ -22,6 +22,9 @@ pub fn play<E>(script: Script, seed: Int, say: fn(Str) fails E) {
 
 // Each step's lines are said as soon as it's over, so nobody has to wait for a long season to end.
 pub fn perform<E>(edit crew: Crew, step: Step, edit rng: random.Rng, say: fn(Str) fails E) {
+  // A crash that loses nothing prints the same as no crash, so no output shows that it happened.
+  claim if step is :crash(id, none) { Crew.crash(_, id) called } except [say]
+
   match step {
     :make(id, change) => {
       entry = crew.make(id, change)
