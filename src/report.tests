@@ -60,3 +60,26 @@ test "a combination that happened isn't blamed for one beside it that didn't" {
   expect refusal_notes(crew.estate, atlas)
     == ["The combination bo1 couldn't join stands 1, 2 across the boundary of ann1."]
 }
+
+// The seasons' maps are too small for these two.
+test "pieces after the 26th get names of their own, which the confirmation gives" {
+  var crew = Crew(Frozen.of(estate_of(["ann"], "A".repeat(28))), 1)
+  entry = crew.make(0, :split(:named("A"), marks(List.filled_by(14, half => Size(half * 2)))))
+  names = "abcdefghijklmnopqrstuvwxyz".char_list().map(last => "ann1{last}") + ["ann1aa", "ann1ab"]
+  expect crew.atlas(0).names == names
+  expect confirmation(crew.estate, entry) == "ann1: ann split A into {names.join(", ")}"
+}
+
+test "areas of over a thousand cells are reported in full" {
+  var crew = Crew(Frozen.of(estate_of(["ann"], "A".repeat(1100) + "B".repeat(1200))), 1)
+  _ = crew.make(0, :treat(:planting, :named("A")))
+  _ = crew.make(0, :combine([:named("A"), :named("B")]))
+  atlas = crew.atlas(0)
+  expect report(crew.estate, atlas).lines().last_items(5) == [
+    "1. ann2: 2,300 cells, 1,100 treated (1,100 planted, 0 thinned)",
+    "   work  ann1  1,100 of 2,300  ann planted A",
+    "   from  ann2  2,300 of 2,300  ann combined A, B",
+    "   from  A     1,100 of 2,300  surveyed",
+    "   from  B     1,200 of 2,300  surveyed",
+  ]
+}
