@@ -12,7 +12,12 @@
   could let an edit change stands that it didn't touch, against rule 6.
 - **Do two combinations that overlap add up?** Here A+B and B+C, made apart, give one stand. But if
   a forester's split separated A from C, nobody has chosen to undo that, so only one of the two
-  happens, and the report says so. The lines of the first survey aren't protected in this way.
+  happens, and the report says so. If they share several stands, each stand goes its own way, so it
+  may be that neither happens in full. The lines of the first survey aren't protected in this way.
+  The alternative is to join them all, since both foresters had seen the split.
+- **How large are an estate and its history?** The spec doesn't say. Here the whole map is worked out
+  again after every entry, even a planting, and README.md has the times. A tablet that keeps years of
+  entries on a large estate would need to update only the ground that changed.
 - **How large is a cell?** The spec doesn't say, so areas are counted in cells.
 
 ## Rules that must always hold
@@ -44,6 +49,6 @@
 - A name without `@` always means the same ground. One with `@` can mean other ground on a tablet
   that holds other entries.
 - A refused edit stops the script. A line that can't be read stops it before anything is played.
-- Messages still in flight when a sync ends arrive when the same two tablets next sync.
+- Messages still in flight when a sync ends can arrive in a later sync that has both their tablets.
 - A crash can tear the write that's under way, but flash never loses an earlier one. Nothing is kept
   between runs.

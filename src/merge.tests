@@ -66,3 +66,13 @@ test "overlapping combinations don't undo a split that neither forester undid" {
   history = [sketch(0, [0, 0], "01 .."), sketch(0, [1, 0], "0. 00"), sketch(1, [1, 0], ".0 00")]
   expect merged("00 11", history) == "01 00"
 }
+
+test "if such combinations share several stands, both can fall short" {
+  // The top row has the longer border with the left piece, and the bottom row with the right.
+  history = [
+    sketch(0, [0, 0], "... 001 011 ..."),
+    sketch(0, [1, 0], "000 00. 0.. 000"),
+    sketch(1, [1, 0], "000 ..0 .00 000"),
+  ]
+  expect merged("000 111 111 222", history) == "000 001 011 111"
+}
