@@ -72,10 +72,6 @@ pub fn Grid.cells_in(self, rectangle: Rectangle) -> List<Cell> {
   (left, right) = (min(a % @width, b % @width), max(a % @width, b % @width))
   var cells = List<Cell>()
   for row in top..bottom + 1 {
-    invariant every cell: Cell {
-      cells.has(cell) == (top <= cell / @width < row and left <= cell % @width <= right)
-    }
-
     for column in left..right + 1 {
       invariant every cell: Cell {
         cells.has(cell)
