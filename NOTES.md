@@ -2,23 +2,7 @@
 
 ## Open questions about the spec
 
-- **What is left of a combination that meets a boundary it didn't see?** The spec only says that the
-  boundary survives. Here the two sides stay in different stands, even where they could be joined the
-  long way round, and the rest of the combination still happens. Ground that borders both sides joins
-  the one that it shares the longer border with.
-- **Should borders be added up?** Here they're joined one at a time, the longest first, each between
-  two patches that lie under different drawings. So where several drawings overlap, ground can follow
-  one border of 3 cells and leave two of 2 (src/merge.tests has such a map). Moving it afterward
-  could let an edit change stands that it didn't touch, against rule 6.
-- **Do two combinations that overlap add up?** Here A+B and B+C, made apart, give one stand. But if
-  a forester's split separated A from C, nobody has chosen to undo that, so only one of the two
-  happens, and the report says so. If they share several stands, each stand goes its own way, so it
-  may be that neither happens in full. The lines of the first survey aren't protected in this way.
-  The alternative is to join them all, since both foresters had seen the split.
-- **How large are an estate and its history?** The spec doesn't say. Here the whole map is worked out
-  again after every entry, even a planting, and README.md has the times. A tablet that keeps years of
-  entries on a large estate would need to update only the ground that changed.
-- **How large is a cell?** The spec doesn't say, so areas are counted in cells.
+None.
 
 ## Rules that must always hold
 
@@ -30,15 +14,43 @@
    share a name.
 5. Once my tablet has confirmed an edit, no crash or lost message loses it or makes it happen twice.
 6. My edit gives me just the shapes that I drew, and leaves the other stands on my map alone.
+7. A strike stands until someone who had seen it restores the record, however tablets sync or crash.
+8. No strike, restore or redrawing erases a record or moves it off its cells.
+9. In a ledger, the stands' treated, planted and thinned figures add up to those "In all", which no
+   split or combination changes.
 
 ## Other rules that a user would notice
 
 - Cells are connected by their sides, and not by their corners.
 - The survey is a full rectangle, and the crew and the survey can't change during a run.
-- A split ignores marked cells that are outside its stand.
-- Work covers a whole stand as the forester sees it. A cell that's treated twice counts once.
+- Areas are counted in cells.
+- The whole map is worked out again after every entry, and the speed that README.md gives is enough.
+- A split or a record of work ignores marked cells that are outside its stand. A mark that's off the
+  map can't be read.
+- Work covers the marked cells of a stand as the forester sees it, or all of it if there are no
+  marks. It's refused if no marked cell is inside. A cell that's treated twice counts once.
+- A date is a real day of the Gregorian calendar, from 0000-01-01 to 9999-12-31. It can be in the
+  future, and has no effect on the order of `show`'s lines.
+- A restore lifts every strike of its record that its author had seen, and no other. A record is
+  struck while any strike of it is unlifted. It then gives no treated area and no mark, and is in no
+  ledger, but `show` still lists it.
+- A strike or a restore names its record just as it was confirmed. Any other word, such as `ann01`
+  or `Ridge`, is refused when its line is reached, as an unknown stand is.
+- A ledger counts the period's unstruck records by the stands on the map now. Undated records are
+  only counted when there's no period.
+- A script without marked work, dates, strikes or ledgers prints what it did before there were any,
+  for every seed. So `improvise` makes none of them.
 - A stand's ancestors are all the shapes that any of its cells has been in, including those of
   combinations that fell short. A piece doesn't descend from a stand whose ground it doesn't have.
+- Where a combination meets a boundary that it didn't see, the two sides stay in different stands,
+  even if they could be joined the long way round, and the rest of the combination still happens.
+  Ground that borders both sides joins the one that it shares the longer border with.
+- Borders aren't added up. They're joined one at a time, the longest first, each between two patches
+  that lie under different drawings. So ground can follow one border of 3 cells and leave two of 2.
+- Combinations that overlap add up: A+B and B+C, made apart, give one stand. But if a forester's
+  split separated A from C, only one of the two happens, and the report says so. If they share
+  several stands, each stand goes its own way, so it may be that neither happens in full. The lines
+  of the first survey aren't protected in this way.
 - If borders are equally long, the one that comes first on the map is joined first. That goes by the
   first two cells that face each other across it, reading along each row in turn.
 - The report's last lines name each combination that a stand's border runs through, unless someone
