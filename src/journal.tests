@@ -1,3 +1,5 @@
+import codec
+import ./log { Work }
 import ./sketches { sketch }
 
 test "a power cut at any byte keeps the earlier entries, and later ones can follow" {
@@ -26,4 +28,11 @@ test "any entries read back" (entries: List<Entry>) {
   var flash = Flash()
   for entry in entries { flash.save(entry) }
   expect flash.recover() == entries
+}
+
+// Where a write tears goes by its length, so one more byte would change what old scripts print.
+test "work without a date is saved as it was before there were dates" {
+  work = Work { treatment: :thinning, stand: "A", cells: [1, 0] }
+  expect codec.hex(bytes.encode(Entry { author: 1, seen: [2, 0], act: :work(work) }))
+    == "83c1682f962cf5c1f88983f8126a465e994201004141c0a6b342020001"
 }

@@ -1,4 +1,6 @@
 // These tests run the real main on a simulated machine.
+import codec
+import sha256
 import server/scenarios { CommandResult, run_command }
 
 const ridge: [u8] = embed "../examples/ridge.txt"
@@ -88,5 +90,16 @@ test "after an improvised season and a sync, every tablet prints the same report
       .map(report => copy (report.cut('\'').1 else "").trim())
     expect result.exit_code == 0 and reports.size == crew.words().count()
     expect reports.all(report => report == reports[0] and report.contains("surveyed"))
+  })
+}
+
+// The digests are of what the program printed before it had dates, strikes or a ledger.
+test "an improvised season with many torn writes prints what it always has" with scenarios {
+  (seed, digest) = each((1, "4838109ea05ca6c9"), (2, "1a697bb80e309e7d"), (3, "276048a05d568e12"))
+  script = "tablets ann bo cy\nrow A A A B\nrow A A A B\n"
+    + "faults loss 20 crash 40\nimprovise 400\nsync\nann: show\n"
+  with_tool(() => {
+    printed = run_command("--seed {seed}", input: script).stdout
+    expect codec.hex(sha256.sha256(printed)).starts_with(digest)
   })
 }
