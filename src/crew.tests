@@ -1,4 +1,4 @@
-import ./sketches { estate_of, marks }
+import ./sketches { estate_of, marks, planting, thinning }
 
 const storm = Faults { loss: 50, delay: 50, repeat: 30, crash: 20 }
 
@@ -21,7 +21,7 @@ test "three foresters edit the same stand at once, and sync through a storm" {
 
 test "an edit travels through a third tablet, and only to those in range" {
   var crew = crew_of_three(1)
-  _ = crew.make(0, :treat(:planting, :named("B")))
+  _ = crew.make(0, planting("B"))
   _ = crew.sync([0, 1])
   expect crew.log(2).tally() == [0, 0, 0]
 
@@ -32,7 +32,7 @@ test "an edit travels through a third tablet, and only to those in range" {
 test "a sync can be cut short, and every kind of fault happens" {
   var crew = crew_of_three(1)
   crew.faults = storm
-  for _ in 0..40 { _ = crew.make(0, :treat(:thinning, :named("A"))) }
+  for _ in 0..40 { _ = crew.make(0, thinning("A")) }
   expect crew.sync([0, 1], max_ticks: 2).ticks == 2 and not crew.agree([0, 1])
 
   traffic = crew.sync([0, 1])
@@ -53,8 +53,8 @@ test "an edit that a crash interrupts happens wholly or not at all" {
 
 test "a mistake is still refused when the power is about to fail" {
   var crew = crew_of_three(1)
-  expect crew.crash_during(0, :treat(:planting, :named("C"))) fails Mistake.unknown_stand("C")
-  expect crew.make(0, :treat(:planting, :named("B"))).index() == 0
+  expect crew.crash_during(0, planting("C")) fails Mistake.unknown_stand("C")
+  expect crew.make(0, planting("B")).index() == 0
 }
 
 // The seasons would pass on a perfect radio too, so these make sure that the faults are real.
@@ -84,7 +84,7 @@ test "each fault of the radio happens about as often as it's set to" {
 
 // Ann makes two entries, and answers bo with them.
 fn answer_from_ann(edit crew: Crew) -> Packet {
-  entries = ["A", "B"].map(name => crew.make(0, :treat(:planting, :named(name))))
+  entries = ["A", "B"].map(name => crew.make(0, planting(name)))
   Packet { from: 0, to: 1, message: :answer(copy entries) }
 }
 

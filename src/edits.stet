@@ -9,24 +9,31 @@ pub type Choice = named(Text) | at(Cell)
 pub type Edit =
   | split(stand: Choice, marked: List<Rectangle>)  // separate the marked cells from the rest
   | combine(stands: List<Choice>)
-  | treat(Treatment, stand: Choice)
+  | treat(Treatment, stand: Choice, marked: List<Rectangle>)  // no marks mean the whole stand
 
-pub type Mistake = unknown_stand(Text) | one_side_only(Text) | too_few_stands | not_adjoining
+pub type Mistake =
+  | unknown_stand(Text)
+  | one_side_only(Text)
+  | nothing_marked(Text)
+  | too_few_stands
+  | not_adjoining
 
 pub table Mistake.message(self) -> Text {
-  :unknown_stand(name) => "there's no stand called {name} on this tablet"
-  :one_side_only(name) => "a split has to mark some of {name}, but not all of it"
-  :too_few_stands      => "a combination needs at least two different stands"
-  :not_adjoining       => "those stands wouldn't make one connected stand"
+  :unknown_stand(name)  => "there's no stand called {name} on this tablet"
+  :one_side_only(name)  => "a split has to mark some of {name}, but not all of it"
+  :nothing_marked(name) => "none of those cells is in {name}"
+  :too_few_stands       => "a combination needs at least two different stands"
+  :not_adjoining        => "those stands wouldn't make one connected stand"
 }
 
 pub fn act_for(atlas: Atlas, change: Edit) -> Act {
-  // Work is recorded on just the cells that the chosen stand has now.
-  claim if succeeds and change is :treat(treatment, choice) {
+  // Work is recorded on just the marked cells that the chosen stand has now, or on all of them.
+  claim if succeeds and change is :treat(treatment, choice, marked) {
     result is :work(work)
       and work.treatment == treatment
       and any stand, cells in atlas.stands.cells {
-        stand_meant_by(atlas, choice) == stand and work.cells == cells
+        stand_meant_by(atlas, choice) == stand
+          and are_worked(work.cells, atlas.stands.grid, cells, marked)
       }
   }
 
@@ -49,9 +56,10 @@ pub fn act_for(atlas: Atlas, change: Edit) -> Act {
   match change {
     :split(choice, marked) => :drawing(split(atlas, find(atlas, choice), marked))
     :combine(choices) => :drawing(combine(atlas, choices))
-    :treat(treatment, choice) => {
+    :treat(treatment, choice, marked) => {
       stand = find(atlas, choice)
-      :work(Work { treatment, stand: atlas.names[stand], cells: atlas.stands.cells[stand] })
+      cells = worked_cells(atlas, stand, marked)
+      :work(Work { treatment, stand: atlas.names[stand], cells })
     }
   }
 }
@@ -73,6 +81,11 @@ spec fn covers_just(drawing: Drawing, atlas: Atlas, choices: [Choice]) -> Bool {
 
 spec fn is_marked(grid: Grid, marked: [Rectangle], cell: Cell) -> Bool {
   any rectangle in marked { grid.is_inside(rectangle, cell) }
+}
+
+spec fn are_worked(worked: [Cell], grid: Grid, stand: [Cell], marked: [Rectangle]) -> Bool {
+  worked.size > 0
+    and worked == stand.filter(cell => marked.size == 0 or is_marked(grid, marked, cell))
 }
 
 spec fn keeps_sides_apart(drawing: Drawing, grid: Grid, marked: [Rectangle]) -> Bool {
@@ -103,35 +116,58 @@ fn split(atlas: Atlas, stand: Int, marked: [Rectangle]) -> Drawing {
     }
   }
 
+  drawing = draw(atlas, [stand], sides_of(atlas, stand, marked))
+  if drawing.piece_sizes.size < 2 { fail Mistake.one_side_only(atlas.names[stand]) }
+  drawing
+}
+
+fn worked_cells(atlas: Atlas, stand: Int, marked: [Rectangle]) -> List<Cell> {
+  claim if succeeds {
+    are_worked(result, atlas.stands.grid, atlas.stands.cells[stand], marked)
+  }
+
+  if marked.is_empty() { return atlas.stands.cells[stand] }
+  sides = sides_of(atlas, stand, marked)
+  cells = atlas.stands.cells[stand].filter(cell => sides[cell] == marked_side)
+  if cells.is_empty() { fail Mistake.nothing_marked(atlas.names[stand]) }
+  cells
+}
+
+// Which side of the marks each cell of the map is on, if it's in the stand.
+fn sides_of(atlas: Atlas, stand: Int, marked: [Rectangle]) -> List<Int> {
+  claim are_sides(result, atlas.stands, stand, marked)
+
   var sides = atlas.stands.owner.map(owner => if owner == stand { 1 } else { outside })
   for at, rectangle in marked {
-    invariant every cell, owner in atlas.stands.owner {
-      sides[cell]
-        == if owner != stand {
-          outside
-        } else if is_marked(atlas.stands.grid, marked[..at], cell) {
-          2
-        } else {
-          1
-        }
-    }
+    invariant are_sides(sides, atlas.stands, stand, marked[..at])
 
     mark(atlas.stands.grid.cells_in(rectangle), edit sides)
   }
 
-  drawing = draw(atlas, [stand], sides)
-  if drawing.piece_sizes.size < 2 { fail Mistake.one_side_only(atlas.names[stand]) }
-  drawing
+  sides
+}
+
+spec fn are_sides(sides: [Int], stands: Patches, stand: Int, marked: [Rectangle]) -> Bool {
+  sides.size == stands.owner.size and every cell, owner in stands.owner {
+    sides[cell]
+      == if owner != stand {
+        outside
+      } else if is_marked(stands.grid, marked, cell) {
+        marked_side
+      } else {
+        1
+      }
+  }
 }
 
 fn mark(cells: [Cell], edit sides: List<Int>) {
   claim sides.size == (old sides).size
   claim every cell, side in old sides {
-    sides[cell] == if side != outside and cells.has(cell) { 2 } else { side }
+    sides[cell] == if side != outside and cells.has(cell) { marked_side } else { side }
   }
 
   for cell in cells {
-    if sides[cell] != outside { sides[cell] = 2 }
+    if sides[cell] != outside { sides[cell] = marked_side }
   }
 }
 
@@ -163,6 +199,8 @@ fn combine(atlas: Atlas, choices: [Choice]) -> Drawing {
 
 // The side of a cell that a drawing doesn't cover.
 const outside = 0
+
+const marked_side = 2
 
 // Makes a piece of each connected patch of each side.
 fn draw(atlas: Atlas, replaced: [Int], sides: [Int]) -> Drawing {

@@ -26,11 +26,14 @@ pub fn random_edit(atlas: Atlas, edit rng: random.Rng) -> Edit {
   }
 
   // Work is possible even where there's nothing to split or to combine with.
-  chosen
-    else :treat(if rng.chance(0.5) { :planting } else { :thinning }, :named(name_at(atlas, cell)))
+  chosen else random_work(atlas, cell, edit rng)
 }
 
 fn name_at(atlas: Atlas, cell: Cell) -> Str { atlas.names[atlas.stands.owner[cell]] }
+
+fn random_work(atlas: Atlas, cell: Cell, edit rng: random.Rng) -> Edit {
+  :treat(if rng.chance(0.5) { :planting } else { :thinning }, :named(name_at(atlas, cell)), [])
+}
 
 // Cuts straight across the stand, or now and then cuts out a rectangle.
 fn random_split(atlas: Atlas, cell: Cell, edit rng: random.Rng) -> Edit? {

@@ -103,3 +103,14 @@ test "an improvised season with many torn writes prints what it always has" with
     expect codec.hex(sha256.sha256(printed)).starts_with(digest)
   })
 }
+
+test "work on marked cells is refused if none of them is in the stand" with scenarios {
+  with_tool(() => {
+    expect run_command("", input: opening + "ann: thin A b1:c1\nann: thin A c1\n")
+      == CommandResult {
+        exit_code: 1,
+        stdout: "ann1: ann thinned A (1 cell)\n",
+        stderr: "stands: line 4: none of those cells is in A\n",
+      }
+  })
+}

@@ -62,8 +62,8 @@ pub fn Model.deed(self, author: Int, take seen: Set<Int>, view: View, change: Ed
   (verb, choices): (Str, List<Choice>) = match change {
     :split(choice, _) => ("split", [choice])
     :combine(choices) => ("combined", choices)
-    :treat(:planting, choice) => ("planted", [choice])
-    :treat(:thinning, choice) => ("thinned", [choice])
+    :treat(:planting, choice, _) => ("planted", [choice])
+    :treat(:thinning, choice, _) => ("thinned", [choice])
   }
 
   names = choices.map(choice => chosen_name(view, choice))
@@ -73,8 +73,12 @@ pub fn Model.deed(self, author: Int, take seen: Set<Int>, view: View, change: Ed
     name: "{@crew[author]}{@deeds.count(deed => deed.author == author) + 1}",
     summary: "{@crew[author]} {verb} {names.join(", ")}",
     seen,
-    shapes: if change is :split(_, marked) { @pieces(ground, marked) } else { [ground] },
-    work: if change is :treat(treatment, _) { treatment } else { none },
+    shapes: match change {
+      :split(_, marked) => @pieces(ground, marked)
+      :treat(_, _, marked) if not marked.is_empty() => [@marked_in(ground, marked)]
+      else => [ground]
+    },
+    work: if change is :treat(treatment, _, _) { treatment } else { none },
   }
 }
 
@@ -84,8 +88,12 @@ fn Model.is_inside(self, rectangle: Rectangle, cell: Int) -> Bool {
     and (cell / @width - a / @width) * (cell / @width - b / @width) <= 0
 }
 
+fn Model.marked_in(self, stand: Set<Int>, rectangles: [Rectangle]) -> Set<Int> {
+  Set.of(stand.keys().filter(cell => rectangles.any(rectangle => @is_inside(rectangle, cell))))
+}
+
 fn Model.pieces(self, stand: Set<Int>, rectangles: [Rectangle]) -> List<Set<Int>> {
-  marked = stand.filter(cell => rectangles.any(rectangle => @is_inside(rectangle, cell)))
+  marked = @marked_in(stand, rectangles)
   var pieces = List<Set<Int>>()
   for start in stand {
     pieces.push_unique(@reach(start, (a, b) => stand.has(b) and marked.has(a) == marked.has(b)))

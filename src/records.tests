@@ -1,12 +1,12 @@
 import ./crew { Crew }
-import ./sketches { estate_of, marks }
+import ./sketches { estate_of, marks, planting, thinning }
 
 // Ann plants A twice and thins C. Bo, unaware, combines A and B and splits off the top row.
 fn crew_after_a_redrawing() -> Crew {
   var crew = Crew(Frozen.of(estate_of(["ann", "bo"], "AAB ACB")), 1)
-  _ = crew.make(0, :treat(:planting, :named("A")))
-  _ = crew.make(0, :treat(:planting, :named("A")))
-  _ = crew.make(0, :treat(:thinning, :named("C")))
+  _ = crew.make(0, planting("A"))
+  _ = crew.make(0, planting("A"))
+  _ = crew.make(0, thinning("C"))
   _ = crew.make(1, :combine([:named("A"), :named("B")]))
   _ = crew.make(1, :split(:named("bo1"), marks([0, 1, 2])))
   _ = crew.sync([0, 1])

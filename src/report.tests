@@ -1,13 +1,13 @@
 import ./crew { Crew }
-import ./sketches { estate_of, marks }
+import ./sketches { estate_of, marks, planting, thinning }
 
 test "each edit is confirmed, and the report follows a split that met a combination" {
   var crew = Crew(Frozen.of(estate_of(["ann", "bo"], "AAB AAB AAB")), 1)
   entries = [
     crew.make(0, :split(:named("A"), marks([0, 1]))),
-    crew.make(0, :treat(:planting, :named("ann1b"))),
+    crew.make(0, planting("ann1b")),
     crew.make(1, :combine([:named("A"), :named("B")])),
-    crew.make(1, :treat(:thinning, :named("bo1"))),
+    crew.make(1, thinning("bo1")),
   ]
   expect entries.map(entry => confirmation(crew.estate, entry)) == [
     "ann1: ann split A into ann1a, ann1b",
@@ -72,7 +72,7 @@ test "pieces after the 26th get names of their own, which the confirmation gives
 
 test "areas of over a thousand cells are reported in full" {
   var crew = Crew(Frozen.of(estate_of(["ann"], "A".repeat(1100) + "B".repeat(1200))), 1)
-  _ = crew.make(0, :treat(:planting, :named("A")))
+  _ = crew.make(0, planting("A"))
   _ = crew.make(0, :combine([:named("A"), :named("B")]))
   atlas = crew.atlas(0)
   expect report(crew.estate, atlas).lines().last_items(5) == [

@@ -125,8 +125,9 @@ fn parse_tablet(estate: Estate, name: Str) -> TabletId {
 }
 
 fn parse_edit(grid: Grid, words: [Text]) -> Edit {
-  if words is [verb, stand] and Treatment.all.first_where(kind => kind.verb == verb) is some(kind) {
-    return :treat(kind, parse_choice(grid, stand))
+  if words is [verb, stand, ..]
+      and Treatment.all.first_where(kind => kind.verb == verb) is some(kind) {
+    return :treat(kind, parse_choice(grid, stand), words[2..].map(word => parse_area(grid, word)))
   }
 
   match words {

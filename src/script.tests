@@ -13,8 +13,12 @@ test "each kind of line" {
   expect step("bo: split A b2:a2 b1  # a comment")
     == :make(1, :split(:named("A"), [Rectangle { corner: 4, opposite: 3 }, Rectangle.of_cell(1)]))
   expect step("ann: combine A @c2") == :make(0, :combine([:named("A"), :at(5)]))
-  expect step("ann: plant a+b@c1") == :make(0, :treat(:planting, :named("a+b@c1")))
-  expect step("cy: crash during thin B") == :crash(2, :treat(:thinning, :named("B")))
+  expect step("ann: plant a+b@c1") == :make(0, :treat(:planting, :named("a+b@c1"), []))
+  expect step("cy: crash during thin B") == :crash(2, :treat(:thinning, :named("B"), []))
+  expect step("ann: thin @a1 b2:a2 b1") == :make(0, :treat(:thinning, :at(0), [
+    Rectangle { corner: 4, opposite: 3 },
+    Rectangle.of_cell(1),
+  ]))
   expect step("cy: crash") == :crash(2, none)
   expect step("\r\n\tcy:\tshow\r\n") == :show(2)
   expect step("faults crash 5% loss 99") == :faults(Faults { loss: 99, crash: 5 })
@@ -42,6 +46,7 @@ test "a mistake in a step" {
     ("ann: split A", "expected split STAND"),
     ("ann: crash during", "expected split STAND"),
     ("ann: split A a1:d1", "\"d1\" isn't a cell from a1 to c2"),
+    ("ann: plant A a1 d1", "\"d1\" isn't a cell from a1 to c2"),
     ("ann: plant @", "\"\" isn't a cell"),
     ("ann show", "expected faults"),
     ("faults loss 100", "loss needs a percentage"),
@@ -78,6 +83,7 @@ test "what any edit holds goes by its words, and not by the ground that they cov
     "split @a1 " + cells.map(cell => "{cell}:m13").join(" "),
     "combine " + cells.map(cell => "@{cell}").join(" "),
     "plant @{cells[cells.size - 1]}",
+    "thin A " + cells.map(cell => "{cell}:m13").join(" "),
   )
   line = each("ann: ", "ann: crash during ") + edit_words
   expect size_held(parse(square_survey(26) + line)) <= 20 * line.size

@@ -2,6 +2,8 @@
 // step.
 import random
 import ./crew { Crew, Faults }
+import ./edits { Edit }
+import ./grid { Rectangle }
 import ./improvise { random_edit }
 import ./log { Treatment }
 import ./model { Model, View, check_own_edit }
@@ -58,7 +60,19 @@ fn view_of(edit crew: Crew, id: Size) -> View {
   atlas.stands.owner.map(stand => atlas.names[stand])
 }
 
-fn play_season(survey: Str, seed: Int, steps: Int) {
+// `improvise` only records work on whole stands, so the other records are made up here.
+fn random_record(view: View, edit rng: random.Rng) -> Edit {
+  cell = Size(rng.below(view.size))
+  var marked = List<Rectangle>()
+  for at in 0..rng.below(4) {
+    corner = if at == 0 { cell } else { Size(rng.below(view.size)) }
+    marked.push(Rectangle { corner, opposite: Size(rng.below(view.size)) })
+  }
+
+  :treat(if rng.chance(0.5) { :planting } else { :thinning }, :at(cell), marked)
+}
+
+fn play_season(survey: Str, seed: Int, steps: Int, keeps_records: Bool = false) {
   var crew = Crew(Frozen.of(estate_of(["ann", "bo", "cy", "dee"], survey)), seed)
   crew.faults = Faults { loss: 30, delay: 40, repeat: 20, crash: 15 }
   var model = Model {
@@ -81,7 +95,12 @@ fn play_season(survey: Str, seed: Int, steps: Int) {
       crew.crash(id)
     } else {
       before = view_of(edit crew, id)
-      change = random_edit(crew.atlas(id), edit rng)
+      change = if keeps_records and rng.chance(0.7) {
+        random_record(before, edit rng)
+      } else {
+        random_edit(crew.atlas(id), edit rng)
+      }
+
       deed = model.deed(id, model.known(held[id]), before, change)
       var happened = true
       if rng.chance(0.2) {
@@ -138,4 +157,9 @@ test "the rules hold all season" {
 test "the rules hold all through a long season" {
   set_time_limit(120s)
   play_season("AAABBB AAABBB CCCCDD CCCCDD", each(0..3), 300)
+}
+
+test "the rules hold through a season of record-keeping" {
+  set_time_limit(120s)
+  play_season(each("A", "AABBCC", "AABB AABB CCCD CEED"), each(0..20), 70, keeps_records: true)
 }

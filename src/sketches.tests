@@ -1,4 +1,5 @@
 // Helps tests write surveys and drawings as pictures.
+import ./edits { Edit }
 import ./estate { Estate, SurveyName, TabletName }
 import ./grid { Cell, Grid, Rectangle }
 import ./log { Drawing, Entry, TabletId, Tally }
@@ -19,6 +20,10 @@ pub fn sketch(author: TabletId, take seen: Tally, picture: Str) -> Frozen<Entry>
 
 // Marks each of these cells by itself.
 pub fn marks(cells: [Cell]) -> List<Rectangle> { cells.map(cell => Rectangle.of_cell(cell)) }
+
+// Work on the whole of a stand.
+pub fn planting(stand: Str) -> Edit { :treat(:planting, :named(stand), []) }
+pub fn thinning(stand: Str) -> Edit { :treat(:thinning, :named(stand), []) }
 
 // The picture has a capital letter for each cell, and spaces separate its rows.
 pub fn estate_of(take tablets: List<TabletName>, picture: Str) -> Estate {

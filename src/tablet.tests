@@ -1,5 +1,5 @@
 import ./journal { PowerCut, Tear }
-import ./sketches { estate_of, marks }
+import ./sketches { estate_of, marks, planting }
 
 type Device { tablet: Tablet, flash: Flash }
 
@@ -48,7 +48,7 @@ test "an edit that wasn't saved is never sent" {
 
 test "a long backlog comes in several answers" {
   var ann = Device(0), bo = Device(1)
-  for _ in 0..20 { ann.make(:treat(:planting, :named("A"))) }
+  for _ in 0..20 { ann.make(planting("A")) }
   for expected in [8, 16, 20] {
     _ = bo.hear(ann.answer_for(bo))
     expect bo.tablet.log.tally() == [expected, 0]
