@@ -1,4 +1,5 @@
 // Turns what a forester asks for into an act on cells, using the map that they see.
+import time { Date }
 import ./atlas { Atlas }
 import ./grid { Cell, Grid, Rectangle }
 import ./log { Act, Drawing, Treatment, Work }
@@ -9,7 +10,7 @@ pub type Choice = named(Text) | at(Cell)
 pub type Edit =
   | split(stand: Choice, marked: List<Rectangle>)  // separate the marked cells from the rest
   | combine(stands: List<Choice>)
-  | treat(Treatment, stand: Choice, marked: List<Rectangle>)  // no marks mean the whole stand
+  | treat(Treatment, stand: Choice, marked: List<Rectangle>, Date?)  // no marks mean all of it
 
 pub type Mistake =
   | unknown_stand(Text)
@@ -28,8 +29,9 @@ pub table Mistake.message(self) -> Text {
 
 pub fn act_for(atlas: Atlas, change: Edit) -> Act {
   // Work is recorded on just the marked cells that the chosen stand has now, or on all of them.
-  claim if succeeds and change is :treat(treatment, choice, marked) {
-    result is :work(work)
+  claim if succeeds and change is :treat(treatment, choice, marked, date) {
+    result.as_work() is some(work)
+      and result.date() == date
       and work.treatment == treatment
       and any stand, cells in atlas.stands.cells {
         stand_meant_by(atlas, choice) == stand
@@ -56,10 +58,11 @@ pub fn act_for(atlas: Atlas, change: Edit) -> Act {
   match change {
     :split(choice, marked) => :drawing(split(atlas, find(atlas, choice), marked))
     :combine(choices) => :drawing(combine(atlas, choices))
-    :treat(treatment, choice, marked) => {
+    :treat(treatment, choice, marked, date) => {
       stand = find(atlas, choice)
       cells = worked_cells(atlas, stand, marked)
-      :work(Work { treatment, stand: atlas.names[stand], cells })
+      work = Work { treatment, stand: atlas.names[stand], cells }
+      if date is some(day) { :dated_work(work, day) } else { :work(work) }
     }
   }
 }

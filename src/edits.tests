@@ -26,24 +26,24 @@ test "a combination can reach a stand through another" {
 }
 
 test "work is recorded on the cells that the forester sees" {
-  expect act(:treat(:thinning, :at(7), []))
+  expect act(:treat(:thinning, :at(7), [], none))
     == :work(Work { treatment: :thinning, stand: "B", cells: [3, 7] })
 }
 
 test "marked work needn't be connected, and has each of the stand's marked cells once" {
   marked = [Rectangle { corner: 7, opposite: 2 }] + marks([0, 2, 0])
-  expect act(:treat(:planting, :named("A"), marked))
+  expect act(:treat(:planting, :named("A"), marked, none))
     == :work(Work { treatment: :planting, stand: "A", cells: [0, 2] })
 }
 
 test "unlike a split, work can mark all of its stand" {
-  expect act(:treat(:planting, :named("A"), [Rectangle { corner: 0, opposite: 7 }]))
-    == act(:treat(:planting, :named("A"), []))
+  expect act(:treat(:planting, :named("A"), [Rectangle { corner: 0, opposite: 7 }], none))
+    == act(:treat(:planting, :named("A"), [], none))
 }
 
 test "edits that make no sense are refused" {
-  expect act(:treat(:planting, :named("E"), [])) fails Mistake.unknown_stand("E")
-  expect act(:treat(:planting, :named("A"), marks([3, 4]))) fails Mistake.nothing_marked("A")
+  expect act(:treat(:planting, :named("E"), [], none)) fails Mistake.unknown_stand("E")
+  expect act(:treat(:planting, :named("A"), marks([3, 4]), none)) fails Mistake.nothing_marked("A")
   expect act(:split(:named("A"), marks([3]))) fails Mistake.one_side_only("A")
   expect act(:split(:named("A"), marks([0, 1, 2]))) fails Mistake.one_side_only("A")
   expect act(:combine([:named("A"), :at(1)])) fails Mistake.too_few_stands

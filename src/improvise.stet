@@ -4,6 +4,7 @@ import ./atlas { Atlas }
 import ./crew { Crew }
 import ./edits { Edit }
 import ./grid { Cell, Rectangle }
+import ./log { Treatment }
 import ./script { Step }
 
 pub fn random_step(edit crew: Crew, edit rng: random.Rng) -> Step {
@@ -32,7 +33,8 @@ pub fn random_edit(atlas: Atlas, edit rng: random.Rng) -> Edit {
 fn name_at(atlas: Atlas, cell: Cell) -> Str { atlas.names[atlas.stands.owner[cell]] }
 
 fn random_work(atlas: Atlas, cell: Cell, edit rng: random.Rng) -> Edit {
-  :treat(if rng.chance(0.5) { :planting } else { :thinning }, :named(name_at(atlas, cell)), [])
+  treatment: Treatment = if rng.chance(0.5) { :planting } else { :thinning }
+  :treat(treatment, :named(name_at(atlas, cell)), [], none)
 }
 
 // Cuts straight across the stand, or now and then cuts out a rectangle.

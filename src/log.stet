@@ -1,6 +1,7 @@
 // All that a tablet knows: the entries that each forester has made. Entries never change, and the
 // map is worked out from them.
 import bytes { Bytes }
+import time { Date }
 import ./grid { Cell }
 
 // A tablet's position in the crew.
@@ -31,7 +32,21 @@ pub table Treatment | verb: Str | done: Str {
 // Work is tied to its cells. The stand's name only says what the forester saw.
 pub data Work { treatment: Treatment, stand: Text, cells: List<Cell> }
 
-pub type Act = drawing(Drawing) | work(Work)
+// The date isn't an optional field of Work, because even a missing one takes up bytes. Where a
+// write tears goes by its length, so that would change which edits an old script's crashes lose.
+pub type Act = drawing(Drawing) | work(Work) | dated_work(Work, Date)
+
+// The work that this records, whether or not it's dated.
+pub fn Act.as_work(self) -> read Work? {
+  match self {
+    :work(work) | :dated_work(work, _) => work
+    :drawing(_) => none
+  }
+}
+
+pub fn Act.date(self) -> Date? {
+  if self is :dated_work(_, date) { date } else { none }
+}
 
 // `seen` is what the author's tablet held when the entry was made.
 pub data Entry { author: TabletId, seen: Tally, act: Act } where author < seen.size

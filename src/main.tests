@@ -114,3 +114,13 @@ test "work on marked cells is refused if none of them is in the stand" with scen
       }
   })
 }
+
+test "a script with a day that never was isn't started" with scenarios {
+  script = "ann: plant A on 2026-02-28\nann: plant B on 2026-02-29\n"
+  with_tool(() => {
+    expect run_command("", input: opening + script) == CommandResult {
+      exit_code: 1,
+      stderr: "stands: line 4: 2026-02-29 isn't a real day, written as YYYY-MM-DD\n",
+    }
+  })
+}

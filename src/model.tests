@@ -12,6 +12,7 @@ pub data Deed {
   seen: Set<Int>,
   shapes: List<Set<Int>>,
   work: Treatment?,
+  date: Text?,
 }
 
 // One shape that a deed drew.
@@ -62,23 +63,25 @@ pub fn Model.deed(self, author: Int, take seen: Set<Int>, view: View, change: Ed
   (verb, choices): (Str, List<Choice>) = match change {
     :split(choice, _) => ("split", [choice])
     :combine(choices) => ("combined", choices)
-    :treat(:planting, choice, _) => ("planted", [choice])
-    :treat(:thinning, choice, _) => ("thinned", [choice])
+    :treat(:planting, choice, _, _) => ("planted", [choice])
+    :treat(:thinning, choice, _, _) => ("thinned", [choice])
   }
 
   names = choices.map(choice => chosen_name(view, choice))
   ground = Set.of(@cells().filter(cell => names.has(view[cell])))
+  date: Text? = if change is :treat(_, _, _, some(day)) { "{day}" } else { none }
   Deed {
     author,
     name: "{@crew[author]}{@deeds.count(deed => deed.author == author) + 1}",
-    summary: "{@crew[author]} {verb} {names.join(", ")}",
+    summary: "{@crew[author]} {verb} {names.join(", ")}" + (date.map(day => " on {day}") else ""),
     seen,
     shapes: match change {
       :split(_, marked) => @pieces(ground, marked)
-      :treat(_, _, marked) if not marked.is_empty() => [@marked_in(ground, marked)]
+      :treat(_, _, marked, _) if not marked.is_empty() => [@marked_in(ground, marked)]
       else => [ground]
     },
-    work: if change is :treat(treatment, _, _) { treatment } else { none },
+    work: if change is :treat(treatment, _, _, _) { treatment } else { none },
+    date,
   }
 }
 

@@ -26,6 +26,12 @@ test "an edit that survives a crash is confirmed by its own name, with all its p
   ])
 }
 
+test "a record's date is confirmed, saved with it and shown" {
+  lines = played("ann: plant A b1:d1 on 2026-04-02\nann: crash\nann: show")
+  expect lines[0] == "ann1: ann planted A on 2026-04-02 (2 cells)"
+  expect lines.has("   work  ann1  2 of 3  ann planted A on 2026-04-02")
+}
+
 test "each fault that a script names is set, and lasts until the next such line" {
   script = parse(opening + "faults loss 1 delay 2 repeat 3 crash 4\nfaults delay 5")
   var crew = Crew(Frozen.of(script.estate), 1), rng = random.new(1)

@@ -28,12 +28,12 @@ pub fn ancestry(estate: Estate, atlas: Atlas, cells: [Cell]) -> List<Share<Ances
 }
 
 spec fn was_done_on(entry: Entry, cell: Cell) -> Bool {
-  entry.act is :work(work) and work.cells.has(cell)
+  entry.act.as_work() is some(work) and work.cells.has(cell)
 }
 
 spec fn was_treated(history: [Frozen<Entry>], cell: Cell, treatments: [Treatment]) -> Bool {
   any entry in history {
-    entry.act is :work(work) and treatments.has(work.treatment) and work.cells.has(cell)
+    entry.act.as_work() is some(work) and treatments.has(work.treatment) and work.cells.has(cell)
   }
 }
 
@@ -57,7 +57,7 @@ pub fn Ground.of(take history: List<Frozen<Entry>>, cell_count: Size) -> Ground 
 
   var work_on = List.filled(cell_count, List<Size>())
   for job, entry in history {
-    if entry.act is :work(work) { note(job, work.cells, edit work_on) }
+    if entry.act.as_work() is some(work) { note(job, work.cells, edit work_on) }
   }
 
   Ground { history, work_on }
@@ -78,7 +78,9 @@ fn note(job: Size, cells: [Cell], edit work_on: List<List<Size>>) {
 pub fn Ground.has_had(self, cell: Cell, treatments: [Treatment]) -> Bool {
   claim result == was_treated(@history, cell, treatments)
 
-  @work_on[cell].any(job => @history[job].act is :work(work) and treatments.has(work.treatment))
+  @work_on[cell].any(
+    job => @history[job].act.as_work() is some(work) and treatments.has(work.treatment)
+  )
 }
 
 // A cell counts once, however often it was treated.

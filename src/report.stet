@@ -13,6 +13,7 @@ pub fn describe(estate: Estate, entry: Entry) -> Text {
   author = estate.tablets[entry.author]
   match entry.act {
     :work(work) => "{author} {work.treatment.done} {work.stand}"
+    :dated_work(work, date) => "{author} {work.treatment.done} {work.stand} on {date}"
     :drawing(drawing) => {
       verb = if entry.is_combination() { "combined" } else { "split" }
       "{author} {verb} {drawing.replaces.join(", ")}"
@@ -24,7 +25,7 @@ pub fn describe(estate: Estate, entry: Entry) -> Text {
 pub fn confirmation(estate: Estate, entry: Entry) -> Text {
   name = estate.entry_name(entry)
   outcome = match entry.act {
-    :work(work) => " ({work.cells.size.with_noun("cell", "cells")})"
+    :work(work) | :dated_work(work, _) => " ({work.cells.size.with_noun("cell", "cells")})"
     :drawing(_) if entry.is_combination() => " into {name}"
     :drawing(drawing) => {
       pieces = List.filled_by(drawing.piece_sizes.size, piece => name + letters(Size(piece)))

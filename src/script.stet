@@ -1,4 +1,5 @@
 // Reads a script: the crew and the survey, and then what happens. README.md lists its lines.
+import time { Date }
 import ./crew { Faults, Percent }
 import ./edits { Choice, Edit }
 import ./estate { Estate, SurveyName, TabletName }
@@ -127,7 +128,7 @@ fn parse_tablet(estate: Estate, name: Str) -> TabletId {
 fn parse_edit(grid: Grid, words: [Text]) -> Edit {
   if words is [verb, stand, ..]
       and Treatment.all.first_where(kind => kind.verb == verb) is some(kind) {
-    return :treat(kind, parse_choice(grid, stand), words[2..].map(word => parse_area(grid, word)))
+    return parse_work(grid, kind, parse_choice(grid, stand), words[2..])
   }
 
   match words {
@@ -138,6 +139,21 @@ fn parse_edit(grid: Grid, words: [Text]) -> Edit {
       "expected split STAND CELLS..., combine STAND STAND..., plant STAND or thin STAND"
     )
   }
+}
+
+// `words` follow the stand: any marks, and then perhaps a date.
+fn parse_work(grid: Grid, treatment: Treatment, take stand: Choice, words: [Text]) -> Edit {
+  marks_end = words.find("on") else words.size
+  marked = words[..marks_end].map(word => parse_area(grid, word))
+  match words[marks_end..] {
+    [] => :treat(treatment, stand, marked, none)
+    [_, date] => :treat(treatment, stand, marked, parse_date(date))
+    else => fail unreadable("a date ends the line, as in \"on 2026-04-12\"")
+  }
+}
+
+fn parse_date(word: Str) -> Date {
+  Date.parse(word) else fail unreadable("{word} isn't a real day, written as YYYY-MM-DD")
 }
 
 fn parse_choice(grid: Grid, word: Str) -> Choice {

@@ -13,18 +13,44 @@ test "each kind of line" {
   expect step("bo: split A b2:a2 b1  # a comment")
     == :make(1, :split(:named("A"), [Rectangle { corner: 4, opposite: 3 }, Rectangle.of_cell(1)]))
   expect step("ann: combine A @c2") == :make(0, :combine([:named("A"), :at(5)]))
-  expect step("ann: plant a+b@c1") == :make(0, :treat(:planting, :named("a+b@c1"), []))
-  expect step("cy: crash during thin B") == :crash(2, :treat(:thinning, :named("B"), []))
-  expect step("ann: thin @a1 b2:a2 b1") == :make(0, :treat(:thinning, :at(0), [
-    Rectangle { corner: 4, opposite: 3 },
-    Rectangle.of_cell(1),
-  ]))
+  expect step("ann: plant a+b@c1") == :make(0, :treat(:planting, :named("a+b@c1"), [], none))
+  expect step("cy: crash during thin B") == :crash(2, :treat(:thinning, :named("B"), [], none))
+  marked: List<Rectangle> = [Rectangle { corner: 4, opposite: 3 }, Rectangle.of_cell(1)]
+  expect step("ann: thin @a1 b2:a2 b1") == :make(0, :treat(:thinning, :at(0), marked, none))
   expect step("cy: crash") == :crash(2, none)
   expect step("\r\n\tcy:\tshow\r\n") == :show(2)
   expect step("faults crash 5% loss 99") == :faults(Faults { loss: 99, crash: 5 })
   expect step("improvise 40") == :improvise(40)
   expect step("sync") == :sync([0, 1, 2], none)
   expect step("sync cy ann for 3") == :sync([2, 0], 3)
+}
+
+test "work can end with a date, with or without marks" {
+  expect step("ann: plant A on 2024-02-29")
+    == :make(0, :treat(:planting, :named("A"), [], Date.of(2024, 2, 29)))
+  expect step("bo: crash during thin A b1 on 9999-12-31")
+    == :crash(1, :treat(:thinning, :named("A"), [Rectangle.of_cell(1)], Date.of(9999, 12, 31)))
+}
+
+test "a date has to be a real day, written in full" {
+  date = each(
+    "2026-02-29",
+    "1900-02-29",
+    "2026-04-31",
+    "2026-13-01",
+    "2026-00-10",
+    "2026-01-00",
+    "2026-4-12",
+    "26-04-12",
+    "+026-04-12",
+    "2026-+4-12",
+    "12026-04-12",
+    "2026/04/12",
+    "20260412",
+    "2026",
+  )
+  expect complaint(opening + "ann: plant A on {date}")
+    == "4: {date} isn't a real day, written as YYYY-MM-DD"
 }
 
 test "a mistake in the crew or the survey" {
@@ -47,6 +73,10 @@ test "a mistake in a step" {
     ("ann: crash during", "expected split STAND"),
     ("ann: split A a1:d1", "\"d1\" isn't a cell from a1 to c2"),
     ("ann: plant A a1 d1", "\"d1\" isn't a cell from a1 to c2"),
+    ("ann: plant A on", "a date ends the line"),
+    ("ann: plant A on 2026-04-12 a1", "a date ends the line"),
+    ("ann: plant A 2026-04-12", "\"2026-04-12\" isn't a cell"),
+    ("ann: split A a1 on 2026-04-12", "\"on\" isn't a cell"),
     ("ann: plant @", "\"\" isn't a cell"),
     ("ann show", "expected faults"),
     ("faults loss 100", "loss needs a percentage"),

@@ -1,6 +1,7 @@
 // Plays whole seasons of edits, syncs and crashes, and checks the rules in NOTES.md after each
 // step.
 import random
+import time { Date }
 import ./crew { Crew, Faults }
 import ./edits { Edit }
 import ./grid { Rectangle }
@@ -60,7 +61,12 @@ fn view_of(edit crew: Crew, id: Size) -> View {
   atlas.stands.owner.map(stand => atlas.names[stand])
 }
 
-// `improvise` only records work on whole stands, so the other records are made up here.
+// There are few enough of these for ties to be common.
+const days: List<Text> = [
+  "0999-06-15", "2025-12-31", "2026-01-01", "2026-02-10", "2026-10-02", "2026-12-31", "2027-01-01",
+]
+
+// `improvise` only records undated work on whole stands, so the other records are made up here.
 fn random_record(view: View, edit rng: random.Rng) -> Edit {
   cell = Size(rng.below(view.size))
   var marked = List<Rectangle>()
@@ -69,7 +75,8 @@ fn random_record(view: View, edit rng: random.Rng) -> Edit {
     marked.push(Rectangle { corner, opposite: Size(rng.below(view.size)) })
   }
 
-  :treat(if rng.chance(0.5) { :planting } else { :thinning }, :at(cell), marked)
+  date = if rng.chance(0.3) { none } else { Date.parse(days[rng.below(days.size)]) }
+  :treat(if rng.chance(0.5) { :planting } else { :thinning }, :at(cell), marked, date)
 }
 
 fn play_season(survey: Str, seed: Int, steps: Int, keeps_records: Bool = false) {

@@ -22,8 +22,8 @@ pub fn sketch(author: TabletId, take seen: Tally, picture: Str) -> Frozen<Entry>
 pub fn marks(cells: [Cell]) -> List<Rectangle> { cells.map(cell => Rectangle.of_cell(cell)) }
 
 // Work on the whole of a stand.
-pub fn planting(stand: Str) -> Edit { :treat(:planting, :named(stand), []) }
-pub fn thinning(stand: Str) -> Edit { :treat(:thinning, :named(stand), []) }
+pub fn planting(stand: Str) -> Edit { :treat(:planting, :named(stand), [], none) }
+pub fn thinning(stand: Str) -> Edit { :treat(:thinning, :named(stand), [], none) }
 
 // The picture has a capital letter for each cell, and spaces separate its rows.
 pub fn estate_of(take tablets: List<TabletName>, picture: Str) -> Estate {
