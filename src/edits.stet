@@ -1,9 +1,11 @@
-// Turns what a forester asks for into an act on cells, using the map that they see.
+// Turns what a forester asks for into an act on cells or on a record, using the map that they see.
 import time { Date }
 import ./atlas { Atlas }
+import ./estate { Estate }
 import ./grid { Cell, Grid, Rectangle }
-import ./log { Act, Drawing, Treatment, Work }
+import ./log { Act, Correction, Drawing, Entry, EntryId, Treatment, Work }
 import ./patches { Patches }
+import ./strikes { unlifted_strikes }
 
 pub type Choice = named(Text) | at(Cell)
 
@@ -11,6 +13,7 @@ pub type Edit =
   | split(stand: Choice, marked: List<Rectangle>)  // separate the marked cells from the rest
   | combine(stands: List<Choice>)
   | treat(Treatment, stand: Choice, marked: List<Rectangle>, Date?)  // no marks mean all of it
+  | correct(Correction, record: Text)
 
 pub type Mistake =
   | unknown_stand(Text)
@@ -18,6 +21,9 @@ pub type Mistake =
   | nothing_marked(Text)
   | too_few_stands
   | not_adjoining
+  | unknown_record(Text)
+  | already_struck(Text)
+  | not_struck(Text)
 
 pub table Mistake.message(self) -> Text {
   :unknown_stand(name)  => "there's no stand called {name} on this tablet"
@@ -25,9 +31,12 @@ pub table Mistake.message(self) -> Text {
   :nothing_marked(name) => "none of those cells is in {name}"
   :too_few_stands       => "a combination needs at least two different stands"
   :not_adjoining        => "those stands wouldn't make one connected stand"
+  :unknown_record(name) => "there's no record of work called {name} on this tablet"
+  :already_struck(name) => "{name} is already struck on this tablet"
+  :not_struck(name)     => "{name} isn't struck on this tablet"
 }
 
-pub fn act_for(atlas: Atlas, change: Edit) -> Act {
+pub fn act_for(estate: Estate, atlas: Atlas, change: Edit) -> Act {
   // Work is recorded on just the marked cells that the chosen stand has now, or on all of them.
   claim if succeeds and change is :treat(treatment, choice, marked, date) {
     result.as_work() is some(work)
@@ -64,6 +73,8 @@ pub fn act_for(atlas: Atlas, change: Edit) -> Act {
       work = Work { treatment, stand: atlas.names[stand], cells }
       if date is some(day) { :dated_work(work, day) } else { :work(work) }
     }
+    :correct(how, name) =>
+      :correction(how, record_to_correct(estate, atlas.layers.history, how, name))
   }
 }
 
@@ -106,6 +117,24 @@ fn find(atlas: Atlas, choice: Choice) -> Int {
     :named(name) => atlas.names.find(name) else fail Mistake.unknown_stand(name)
     :at(cell) => atlas.stands.owner[cell]
   }
+}
+
+fn record_to_correct(
+  estate: Estate,
+  history: [Frozen<Entry>],
+  how: Correction,
+  name: Str,
+) -> EntryId {
+  at = history.find_where(
+    entry => entry.act.as_work() is not none and estate.entry_name(entry) == name
+  ) else fail Mistake.unknown_record(name)
+  is_unstruck = unlifted_strikes(history)[at].is_empty()
+  match how {
+    :strike => if not is_unstruck { fail Mistake.already_struck(name) }
+    :restore => if is_unstruck { fail Mistake.not_struck(name) }
+  }
+
+  history[at].id()
 }
 
 fn split(atlas: Atlas, stand: Int, marked: [Rectangle]) -> Drawing {

@@ -2,7 +2,8 @@ import ./log { Log }
 import ./sketches { estate_of, marks, sketch }
 
 fn act(change: Edit) -> Act {
-  act_for(Atlas.of(estate_of(["ann"], "AAAB CCDB"), Log(1)), change)
+  estate = estate_of(["ann"], "AAAB CCDB")
+  act_for(estate, Atlas.of(estate, Log(1)), change)
 }
 
 fn draws(change: Edit, picture: Str) -> Bool {

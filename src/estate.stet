@@ -1,6 +1,6 @@
 // What every tablet is given before it goes out: who is in the crew, and the first survey.
 import ./grid { Cell, Grid }
-import ./log { Entry }
+import ./log { Entry, EntryId }
 import ./patches { Patches }
 
 // These two spellings keep the names that are built from them distinct. A surveyed stand can't be
@@ -41,6 +41,6 @@ pub fn Estate.new(take tablets: List<TabletName>, grid: Grid, stand_at: [SurveyN
 pub fn Estate.grid(self) -> Grid { @survey.grid }
 
 // Ann's entries are ann1, ann2 and so on, so no tablet has to ask another for a fresh name.
-pub fn Estate.entry_name(self, entry: Entry) -> Text {
-  "{@tablets[entry.author]}{entry.index() + 1}"
-}
+pub fn Estate.name_of(self, id: EntryId) -> Text { "{@tablets[id.author]}{id.index + 1}" }
+
+pub fn Estate.entry_name(self, entry: Entry) -> Text { @name_of(entry.id()) }

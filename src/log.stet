@@ -32,20 +32,37 @@ pub table Treatment | verb: Str | done: Str {
 // Work is tied to its cells. The stand's name only says what the forester saw.
 pub data Work { treatment: Treatment, stand: Text, cells: List<Cell> }
 
+// Says that a record of work is wrong, or takes that back.
+pub table Correction | done: Str {
+  strike             | "struck"
+  restore            | "restored"
+}
+
+// An entry, given by its author and by how many they had made before it.
+pub data EntryId { author: TabletId, index: Size }
+
 // The date isn't an optional field of Work, because even a missing one takes up bytes. Where a
 // write tears goes by its length, so that would change which edits an old script's crashes lose.
-pub type Act = drawing(Drawing) | work(Work) | dated_work(Work, Date)
+pub type Act =
+  | drawing(Drawing)
+  | work(Work)
+  | dated_work(Work, Date)
+  | correction(Correction, record: EntryId)
 
 // The work that this records, whether or not it's dated.
 pub fn Act.as_work(self) -> read Work? {
   match self {
     :work(work) | :dated_work(work, _) => work
-    :drawing(_) => none
+    :drawing(_) | :correction(_, _) => none
   }
 }
 
 pub fn Act.date(self) -> Date? {
   if self is :dated_work(_, date) { date } else { none }
+}
+
+pub spec fn Act.corrects(self, how: Correction, record: EntryId) -> Bool {
+  self is :correction(its_way, its_record) and its_way == how and its_record == record
 }
 
 // `seen` is what the author's tablet held when the entry was made.
@@ -55,6 +72,8 @@ pub Entry is Bytes
 
 // How many entries its author made before this one.
 pub fn Entry.index(self) -> Size { @seen[@author] }
+
+pub fn Entry.id(self) -> EntryId { EntryId { author: @author, index: @index() } }
 
 pub fn Entry.saw(self, other: Entry) -> Bool {
   other.author < @seen.size and other.index() < @seen[other.author]

@@ -2,9 +2,10 @@
 // seen. It shares no logic with the code.
 import ./edits { Choice, Edit }
 import ./grid { Rectangle }
-import ./log { Treatment }
+import ./log { Correction, Treatment }
 
-// `seen` has positions in the season's list of deeds. Work has one shape, and draws nothing.
+// `seen` has positions in the season's list of deeds. Work has one shape, and draws nothing. A
+// strike or a restore has none.
 pub data Deed {
   author: Int,
   name: Text,
@@ -13,6 +14,7 @@ pub data Deed {
   shapes: List<Set<Int>>,
   work: Treatment?,
   date: Text?,
+  corrects: (Correction, Text)?,
 }
 
 // One shape that a deed drew.
@@ -65,6 +67,8 @@ pub fn Model.deed(self, author: Int, take seen: Set<Int>, view: View, change: Ed
     :combine(choices) => ("combined", choices)
     :treat(:planting, choice, _, _) => ("planted", [choice])
     :treat(:thinning, choice, _, _) => ("thinned", [choice])
+    :correct(:strike, record) => ("struck", [:named(record)])
+    :correct(:restore, record) => ("restored", [:named(record)])
   }
 
   names = choices.map(choice => chosen_name(view, choice))
@@ -78,10 +82,12 @@ pub fn Model.deed(self, author: Int, take seen: Set<Int>, view: View, change: Ed
     shapes: match change {
       :split(_, marked) => @pieces(ground, marked)
       :treat(_, _, marked, _) if not marked.is_empty() => [@marked_in(ground, marked)]
+      :correct(_, _) => []
       else => [ground]
     },
     work: if change is :treat(treatment, _, _, _) { treatment } else { none },
     date,
+    corrects: if change is :correct(how, record) { (how, record) } else { none },
   }
 }
 
@@ -120,6 +126,24 @@ pub fn Model.known(self, tally: [Size]) -> Set<Int> {
 // The order that all tablets agree on: by how much the author had seen, and then by author.
 pub fn Model.history(self, known: Set<Int>) -> List<Int> {
   known.keys().sorted_by(at => (@deeds[at].seen.size, @deeds[at].author))
+}
+
+// The strikes of a record that no restore has seen, in the crew's order.
+pub fn Model.strikes_of(self, known: Set<Int>, record: Deed) -> List<Text> {
+  restores = known.filter(at => @deeds[at].corrects == (:restore, record.name))
+  known.keys()
+    .filter(at => @deeds[at].corrects == (:strike, record.name))
+    .filter(strike => not restores.any(restore => @deeds[restore].seen.has(strike)))
+    .sorted_by(at => (@deeds[at].author, at))
+    .map(at => @deeds[at].name)
+}
+
+// The records of work that aren't struck, in the order that they were made.
+pub fn Model.standing_work(self, known: Set<Int>) -> List<Deed> {
+  known.keys()
+    .sorted()
+    .map(at => @deeds[at])
+    .filter(deed => deed.work is not none and @strikes_of(known, deed).is_empty())
 }
 
 // Every shape that these deeds drew, the oldest first.

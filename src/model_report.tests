@@ -1,17 +1,18 @@
 // What the seasons' model expects `show` to print.
 import ./log { Treatment }
-import ./model { Model, Outline, View, stands_in }
+import ./model { Deed, Model, Outline, View, stands_in }
 
 pub fn check_report(model: Model, known: Set<Int>, view: View, report: Str) {
   stands = stands_in(view)
   outlines = model.outlines(known)
   paragraphs = report.trim_chars("\n").split_text("\n\n").list()
-  check_picture(model, known, stands, paragraphs[0].lines())
+  work = model.standing_work(known)
+  check_picture(model, work, stands, paragraphs[0].lines())
 
   for at, stand in stands {
     // How the columns line up is left to report.tests.
     lines = paragraphs[at + 1].lines().map(line => line.words().list().join(" "))
-    expect lines[0] == "{at + 1}. {view[stand.keys()[0]]}: {areas(model, known, stand)}"
+    expect lines[0] == "{at + 1}. {view[stand.keys()[0]]}: {areas(work, stand)}"
     expect lines[1..] == past(model, known, outlines, stand)
   }
 
@@ -19,8 +20,8 @@ pub fn check_report(model: Model, known: Set<Int>, view: View, report: Str) {
   check_notes(model, known, outlines, stands, notes)
 }
 
-fn has_had(model: Model, known: Set<Int>, cell: Int, treatment: Treatment) -> Bool {
-  known.any(at => model.deeds[at].work == treatment and model.deeds[at].shapes[0].has(cell))
+fn has_had(work: [Deed], cell: Int, treatment: Treatment) -> Bool {
+  work.any(deed => deed.work == treatment and deed.shapes[0].has(cell))
 }
 
 fn number_at(stands: [Set<Int>], cell: Int) -> Int {
@@ -28,7 +29,7 @@ fn number_at(stands: [Set<Int>], cell: Int) -> Int {
 }
 
 // Reads each cell's number and mark, and the lines to its left and above it.
-fn check_picture(model: Model, known: Set<Int>, stands: [Set<Int>], lines: [Str]) {
+fn check_picture(model: Model, work: [Deed], stands: [Set<Int>], lines: [Str]) {
   cell_width = if stands.size < 10 { 4 } else { 5 }
   for cell in model.cells() {
     (x, y) = (cell % model.width, cell / model.width)
@@ -40,7 +41,7 @@ fn check_picture(model: Model, known: Set<Int>, stands: [Set<Int>], lines: [Str]
     expect (above[left + 1] == '─') == not stand.has(cell - model.width)
 
     number = if stand.keys()[0] == cell { "{number_at(stands, cell)}" } else { "" }
-    mark = match (has_had(model, known, cell, :planting), has_had(model, known, cell, :thinning)) {
+    mark = match (has_had(work, cell, :planting), has_had(work, cell, :thinning)) {
       (true, true) => "*"
       (true, false) => "^"
       (false, true) => "/"
@@ -51,9 +52,9 @@ fn check_picture(model: Model, known: Set<Int>, stands: [Set<Int>], lines: [Str]
   }
 }
 
-fn areas(model: Model, known: Set<Int>, stand: Set<Int>) -> Text {
-  planted = stand.filter(cell => has_had(model, known, cell, :planting))
-  thinned = stand.filter(cell => has_had(model, known, cell, :thinning))
+fn areas(work: [Deed], stand: Set<Int>) -> Text {
+  planted = stand.filter(cell => has_had(work, cell, :planting))
+  thinned = stand.filter(cell => has_had(work, cell, :thinning))
   treated = planted.union(thinned).size
   "{stand.size} {if stand.size == 1 { "cell" } else { "cells" }}, {treated} treated"
     + if treated == 0 { "" } else { " ({planted.size} planted, {thinned.size} thinned)" }
@@ -66,7 +67,9 @@ fn past(model: Model, known: Set<Int>, outlines: [Outline], stand: Set<Int>) -> 
   for at in newest_first {
     deed = model.deeds[at]
     if deed.work is not none {
-      rows.push(("work {deed.name}", deed.shapes[0], deed.summary))
+      strikes = model.strikes_of(known, deed)
+      ending = if strikes.is_empty() { "" } else { " (struck by {strikes.join(", ")})" }
+      rows.push(("work {deed.name}", deed.shapes[0], deed.summary + ending))
     }
   }
 

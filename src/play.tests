@@ -32,6 +32,49 @@ test "a record's date is confirmed, saved with it and shown" {
   expect lines.has("   work  ann1  2 of 3  ann planted A on 2026-04-02")
 }
 
+test "a struck record gives no area and no mark, but is still listed" {
+  lines =
+    played("ann: plant A\nann: thin A b1\nsync\ncy: strike ann1\nbo: strike ann1\nsync\nann: show")
+  expect lines[3..5] == ["cy1: cy struck ann1", "bo1: bo struck ann1"]
+  expect lines.has("1 │1.   /   . │2. │")
+  expect lines.last_items(8)[..4] == [
+    "1. A: 3 cells, 1 treated (0 planted, 1 thinned)",
+    "   work  ann2  1 of 3  ann thinned A",
+    "   work  ann1  3 of 3  ann planted A (struck by bo1, cy1)",
+    "   from  A     3 of 3  surveyed",
+  ]
+}
+
+test "a strike or a restore needs a record of work that this tablet holds, in the other state" {
+  (line, reason) = each(
+    ("bo: strike ann1", "there's no record of work called ann1 on this tablet"),
+    ("ann: strike ann3", "there's no record of work called ann3 on this tablet"),
+    ("ann: strike ann4", "there's no record of work called ann4 on this tablet"),
+    ("ann: restore ann4", "there's no record of work called ann4 on this tablet"),
+    ("ann: strike ann5", "there's no record of work called ann5 on this tablet"),
+    ("ann: strike ann01", "there's no record of work called ann01 on this tablet"),
+    ("ann: strike dee1", "there's no record of work called dee1 on this tablet"),
+    ("ann: strike ann2", "ann2 is already struck on this tablet"),
+    ("ann: crash during strike ann2", "ann2 is already struck on this tablet"),
+    ("ann: restore ann1", "ann1 isn't struck on this tablet"),
+  )
+  earlier = "ann: plant A\nann: thin B on 2026-01-01\nann: split A a1\nann: strike ann2\n"
+  expect played(earlier + line) fails BadLine { number: 7, reason }
+}
+
+test "a restore that a crash interrupts happens wholly or not at all" {
+  script = "bo: plant B\nbo: strike bo1\nbo: crash during restore bo1\nbo: show"
+  fates = List.filled_by(20, seed => {
+    lines = played(script, seed)
+    (copy lines[2], lines.has("   work  bo1  1 of 1  bo planted B (struck by bo2)"))
+  })
+
+  expect Set.of(fates) == Set.of([
+    ("bo crashes while saving, and the edit is lost", true),
+    ("bo crashes while saving, and the edit survives as bo3: bo restored bo1", false),
+  ])
+}
+
 test "each fault that a script names is set, and lasts until the next such line" {
   script = parse(opening + "faults loss 1 delay 2 repeat 3 crash 4\nfaults delay 5")
   var crew = Crew(Frozen.of(script.estate), 1), rng = random.new(1)

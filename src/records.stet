@@ -5,6 +5,7 @@ import ./estate { Estate }
 import ./grid { Cell }
 import ./layers { Shape }
 import ./log { Entry, Treatment }
+import ./strikes { is_struck, unlifted_strikes }
 
 // Some of a stand's cells, and where they came from or what was done to them.
 pub data Share<T> { of: T, cells: Size }
@@ -33,16 +34,20 @@ spec fn was_done_on(entry: Entry, cell: Cell) -> Bool {
 
 spec fn was_treated(history: [Frozen<Entry>], cell: Cell, treatments: [Treatment]) -> Bool {
   any entry in history {
-    entry.act.as_work() is some(work) and treatments.has(work.treatment) and work.cells.has(cell)
+    entry.act.as_work() is some(work)
+      and treatments.has(work.treatment)
+      and work.cells.has(cell)
+      and not is_struck(history, entry.id())
   }
 }
 
 // The work that was done on each cell.
 pub type Ground {
   pub readonly history: List<Frozen<Entry>>,
-  pub readonly work_on: List<List<Size>>,  // positions in the history
+  pub readonly work_on: List<List<Size>>,    // positions in the history
+  pub readonly struck_by: List<List<Size>>,  // each entry's unlifted strikes, as positions too
 }
-  // A cell has all the work that was recorded on it, and no other.
+  // A cell has all the work that was recorded on it, struck or not, and no other.
   claim every cell, jobs in @work_on {
     every job in jobs { job < @history.size and was_done_on(@history[job], cell) }
   }
@@ -60,7 +65,8 @@ pub fn Ground.of(take history: List<Frozen<Entry>>, cell_count: Size) -> Ground 
     if entry.act.as_work() is some(work) { note(job, work.cells, edit work_on) }
   }
 
-  Ground { history, work_on }
+  struck_by = unlifted_strikes(history)
+  Ground { history, work_on, struck_by }
 }
 
 fn note(job: Size, cells: [Cell], edit work_on: List<List<Size>>) {
@@ -74,13 +80,15 @@ fn note(job: Size, cells: [Cell], edit work_on: List<List<Size>>) {
   }
 }
 
-// Whether the cell has had any of these treatments.
+// Whether the cell has had any of these treatments, by a record that isn't struck.
 pub fn Ground.has_had(self, cell: Cell, treatments: [Treatment]) -> Bool {
   claim result == was_treated(@history, cell, treatments)
 
-  @work_on[cell].any(
-    job => @history[job].act.as_work() is some(work) and treatments.has(work.treatment)
-  )
+  @work_on[cell].any(job => {
+    @history[job].act.as_work() is some(work)
+      and treatments.has(work.treatment)
+      and @struck_by[job].is_empty()
+  })
 }
 
 // A cell counts once, however often it was treated.

@@ -14,6 +14,7 @@ pub fn describe(estate: Estate, entry: Entry) -> Text {
   match entry.act {
     :work(work) => "{author} {work.treatment.done} {work.stand}"
     :dated_work(work, date) => "{author} {work.treatment.done} {work.stand} on {date}"
+    :correction(how, record) => "{author} {how.done} {estate.name_of(record)}"
     :drawing(drawing) => {
       verb = if entry.is_combination() { "combined" } else { "split" }
       "{author} {verb} {drawing.replaces.join(", ")}"
@@ -26,6 +27,7 @@ pub fn confirmation(estate: Estate, entry: Entry) -> Text {
   name = estate.entry_name(entry)
   outcome = match entry.act {
     :work(work) | :dated_work(work, _) => " ({work.cells.size.with_noun("cell", "cells")})"
+    :correction(_, _) => ""
     :drawing(_) if entry.is_combination() => " into {name}"
     :drawing(drawing) => {
       pieces = List.filled_by(drawing.piece_sizes.size, piece => name + letters(Size(piece)))
@@ -69,7 +71,7 @@ fn past(estate: Estate, atlas: Atlas, ground: Ground, cells: [Cell]) -> Text {
       "work",
       estate.entry_name(entry),
       fraction(job.cells, cells.size),
-      describe(estate, entry),
+      describe(estate, entry) + strike_note(estate, ground, job.of),
     ])
   }
 
@@ -87,6 +89,14 @@ fn past(estate: Estate, atlas: Atlas, ground: Ground, cells: [Cell]) -> Text {
   }
 
   unicode.format_table(rows, [:left, :left, :right])
+}
+
+fn strike_note(estate: Estate, ground: Ground, job: Size) -> Text {
+  strikes = ground.struck_by[job].map(at => ground.history[at].id())
+  if strikes.is_empty() { return "" }
+
+  names = strikes.sorted_by(id => (id.author, id.index)).map(id => estate.name_of(id))
+  " (struck by {names.join(", ")})"
 }
 
 fn fraction(part: Size, whole: Size) -> Text { "{part.with_commas()} of {whole.with_commas()}" }

@@ -135,8 +135,11 @@ fn parse_edit(grid: Grid, words: [Text]) -> Edit {
     ["split", stand, _, ..] =>
       :split(parse_choice(grid, stand), words[2..].map(word => parse_area(grid, word)))
     ["combine", _, _, ..] => :combine(words[1..].map(word => parse_choice(grid, word)))
+    ["strike", record] => :correct(:strike, record)
+    ["restore", record] => :correct(:restore, record)
     else => fail unreadable(
-      "expected split STAND CELLS..., combine STAND STAND..., plant STAND or thin STAND"
+      "expected split STAND CELLS..., combine STAND STAND..., plant STAND, thin STAND,"
+        + " strike RECORD or restore RECORD"
     )
   }
 }

@@ -17,6 +17,8 @@ test "each kind of line" {
   expect step("cy: crash during thin B") == :crash(2, :treat(:thinning, :named("B"), [], none))
   marked: List<Rectangle> = [Rectangle { corner: 4, opposite: 3 }, Rectangle.of_cell(1)]
   expect step("ann: thin @a1 b2:a2 b1") == :make(0, :treat(:thinning, :at(0), marked, none))
+  expect step("bo: strike ann1") == :make(1, :correct(:strike, "ann1"))
+  expect step("bo: crash during restore cy12") == :crash(1, :correct(:restore, "cy12"))
   expect step("cy: crash") == :crash(2, none)
   expect step("\r\n\tcy:\tshow\r\n") == :show(2)
   expect step("faults crash 5% loss 99") == :faults(Faults { loss: 99, crash: 5 })
@@ -77,6 +79,8 @@ test "a mistake in a step" {
     ("ann: plant A on 2026-04-12 a1", "a date ends the line"),
     ("ann: plant A 2026-04-12", "\"2026-04-12\" isn't a cell"),
     ("ann: split A a1 on 2026-04-12", "\"on\" isn't a cell"),
+    ("ann: strike", "expected split STAND"),
+    ("ann: restore ann1 ann2", "expected split STAND"),
     ("ann: plant @", "\"\" isn't a cell"),
     ("ann show", "expected faults"),
     ("faults loss 100", "loss needs a percentage"),

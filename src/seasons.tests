@@ -30,13 +30,14 @@ fn check_history(model: Model, known: Set<Int>, crew: Crew, id: Size) {
 fn check_records(model: Model, known: Set<Int>, edit crew: Crew, id: Size) {
   atlas = crew.atlas(id)
   ground = Ground.of(atlas.layers.history, model.survey.size)
+  standing = model.standing_work(known)
   for cell in model.cells() {
     jobs =
       known.filter(at => model.deeds[at].work is not none and model.deeds[at].shapes[0].has(cell))
     expect ground.work_on[cell].size == jobs.size
     for treatment in Treatment.all {
       expect ground.has_had(Size(cell), [treatment])
-        == jobs.any(at => model.deeds[at].work == treatment)
+        == standing.any(deed => deed.work == treatment and deed.shapes[0].has(cell))
     }
   }
 
@@ -79,6 +80,15 @@ fn random_record(view: View, edit rng: random.Rng) -> Edit {
   :treat(if rng.chance(0.5) { :planting } else { :thinning }, :at(cell), marked, date)
 }
 
+// Keeps to the first few records, so that foresters often correct the same one at the same time.
+fn random_correction(model: Model, known: Set<Int>, edit rng: random.Rng) -> Edit? {
+  records = known.keys().filter(at => model.deeds[at].work is not none)
+  if records.is_empty() { return none }
+
+  record = model.deeds[records[rng.below(min(records.size, 3))]]
+  :correct(if model.strikes_of(known, record).is_empty() { :strike } else { :restore }, record.name)
+}
+
 fn play_season(survey: Str, seed: Int, steps: Int, keeps_records: Bool = false) {
   var crew = Crew(Frozen.of(estate_of(["ann", "bo", "cy", "dee"], survey)), seed)
   crew.faults = Faults { loss: 30, delay: 40, repeat: 20, crash: 15 }
@@ -102,13 +112,15 @@ fn play_season(survey: Str, seed: Int, steps: Int, keeps_records: Bool = false) 
       crew.crash(id)
     } else {
       before = view_of(edit crew, id)
-      change = if keeps_records and rng.chance(0.7) {
-        random_record(before, edit rng)
+      seen = model.known(held[id])
+      change = if keeps_records and rng.chance(0.8) {
+        correction = if rng.chance(0.6) { random_correction(model, seen, edit rng) } else { none }
+        correction else random_record(before, edit rng)
       } else {
         random_edit(crew.atlas(id), edit rng)
       }
 
-      deed = model.deed(id, model.known(held[id]), before, change)
+      deed = model.deed(id, seen, before, change)
       var happened = true
       if rng.chance(0.2) {
         happened = crew.crash_during(id, change)

@@ -69,7 +69,7 @@ pub fn Tablet.make(edit self, change: Edit, edit flash: Flash) -> Frozen<Entry> 
 
   // The edit is made on the map of all the entries that the tablet holds.
   claim if succeeds {
-    identical(result.act, act_for(Atlas.of(@estate, old @log), change))
+    identical(result.act, act_for(@estate, Atlas.of(@estate, old @log), change))
   }
 
   // The entry says truly who made it and what they had seen, however the log grows afterward.
@@ -80,7 +80,8 @@ pub fn Tablet.make(edit self, change: Edit, edit flash: Flash) -> Frozen<Entry> 
     }
   }
 
-  act = act_for(@atlas(), change)
+  atlas = @atlas()
+  act = act_for(@estate, atlas, change)
   entry = Frozen.of(Entry { author: @id, seen: @log.tally(), act })
   @keep(entry, edit flash)
   entry
