@@ -3,8 +3,9 @@ import random
 import ./crew { Crew, Traffic }
 import ./edits { Mistake }
 import ./improvise { random_step }
+import ./ledger { Ledger }
 import ./log { TabletId }
-import ./report { confirmation, report }
+import ./report { confirmation, ledger_report, report }
 import ./script { BadLine, Script, Step }
 
 // Stops at the first edit that a tablet refuses, since later lines would rely on it.
@@ -43,6 +44,12 @@ pub fn perform<E>(edit crew: Crew, step: Step, edit rng: random.Rng, say: fn(Str
       atlas = crew.atlas(id)
       heading = "The map on {crew.estate.tablets[id]}'s tablet, from {entries_held(crew, id)}"
       say("\n{heading}\n\n{report(crew.estate, atlas)}\n")
+    }
+    :ledger(id, period) => {
+      atlas = crew.atlas(id)
+      dates = period.map(days => "from {days.first} to {days.last}") else "for all dates"
+      heading = "The ledger on {crew.estate.tablets[id]}'s tablet, {dates}"
+      say("\n{heading}\n{ledger_report(crew.estate, atlas, Ledger.of(atlas, period))}\n")
     }
     :faults(faults) => crew.faults = faults
     :sync(group, max_ticks) => {

@@ -108,7 +108,7 @@ test "an improvised season is told as it goes, and stops once its output is lost
 }
 
 type Few = Int where 0 <= it <= 9
-type Line = plant | crash | crash_during | show | faults | sync | improvise(Few)
+type Line = plant | crash | crash_during | show | ledger | faults | sync | improvise(Few)
 
 test "each step of any script is told by itself" (lines: List<Line>) {
   var script = "", steps = 0
@@ -124,6 +124,7 @@ test "each step of any script is told by itself" (lines: List<Line>) {
       :crash => "bo: crash\n"
       :crash_during => "cy: crash during thin @d1\n"
       :show => "bo: show\n"
+      :ledger => "ann: ledger 2026\n"
       :faults => "faults loss 20\n"
       :sync => "sync\n"
       :improvise(count) => "improvise {count}\n"
@@ -133,7 +134,9 @@ test "each step of any script is told by itself" (lines: List<Line>) {
   var told = 0
   play(parse(opening + script), 1, said => {
     told += 1
-    expect said.lines().size <= 1 or said.starts_with("\nThe map on ")
+    expect said.lines().size <= 1
+      or said.starts_with("\nThe map on ")
+      or said.starts_with("\nThe ledger on ")
   })
 
   expect told == steps

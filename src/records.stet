@@ -1,5 +1,6 @@
 // A stand's past, which is found from its ground and never handed down by name. So a stand only
 // inherits the ancestors and the work of the cells that it really has.
+import time { Date }
 import ./atlas { Atlas }
 import ./estate { Estate }
 import ./grid { Cell }
@@ -32,14 +33,34 @@ spec fn was_done_on(entry: Entry, cell: Cell) -> Bool {
   entry.act.as_work() is some(work) and work.cells.has(cell)
 }
 
-spec fn was_treated(history: [Frozen<Entry>], cell: Cell, treatments: [Treatment]) -> Bool {
+// Both days are included.
+pub data Period { first: Date, last: Date } where first <= last
+
+// The entry is an unstruck record of work, with a date in the period if there is one.
+pub spec fn is_counted(history: [Frozen<Entry>], entry: Entry, period: Period?) -> Bool {
+  entry.act.as_work() is not none
+    and not is_struck(history, entry.id())
+    and if period is some(days) {
+      entry.act is :dated_work(_, date) and days.first <= date <= days.last
+    }
+}
+
+pub spec fn was_treated(
+  history: [Frozen<Entry>],
+  cell: Int,
+  treatments: [Treatment],
+  period: Period?,
+) -> Bool {
   any entry in history {
     entry.act.as_work() is some(work)
       and treatments.has(work.treatment)
       and work.cells.has(cell)
-      and not is_struck(history, entry.id())
+      and is_counted(history, entry, period)
   }
 }
+
+// How many cells there are, and how many of them have had any work, and each kind.
+pub data Areas { cells: Size, treated: Size, planted: Size, thinned: Size }
 
 // The work that was done on each cell.
 pub type Ground {
@@ -80,27 +101,52 @@ fn note(job: Size, cells: [Cell], edit work_on: List<List<Size>>) {
   }
 }
 
-// Whether the cell has had any of these treatments, by a record that isn't struck.
-pub fn Ground.has_had(self, cell: Cell, treatments: [Treatment]) -> Bool {
-  claim result == was_treated(@history, cell, treatments)
+// Whether this position in the history has a record that counts in the period. With no period, only
+// a strike stops a record from counting.
+pub fn Ground.counts(self, job: Size, period: Period?) -> Bool {
+  claim result == is_counted(@history, @history[job], period)
+
+  act = @history[job].act
+  if act.as_work() is none or not @struck_by[job].is_empty() { return false }
+  days = period else return true
+  act.date() is some(date) and days.first <= date <= days.last
+}
+
+// Whether the cell has had any of these treatments, by a record that counts.
+pub fn Ground.has_had(self, cell: Cell, treatments: [Treatment], period: Period? = none) -> Bool {
+  claim result == was_treated(@history, cell, treatments, period)
 
   @work_on[cell].any(job => {
     @history[job].act.as_work() is some(work)
       and treatments.has(work.treatment)
-      and @struck_by[job].is_empty()
+      and @counts(job, period)
   })
 }
 
 // A cell counts once, however often it was treated.
-pub fn Ground.treated_area(self, cells: [Cell], treatments: [Treatment]) -> Size {
-  claim result == cells.count(cell => was_treated(@history, cell, treatments))
+pub fn Ground.treated_area(
+  self,
+  cells: [Cell],
+  treatments: [Treatment],
+  period: Period? = none,
+) -> Size {
+  claim result == cells.count(cell => was_treated(@history, cell, treatments, period))
 
   var area: Size = 0
   for cell in cells {
-    if @has_had(cell, treatments) { area += 1 }
+    if @has_had(cell, treatments, period) { area += 1 }
   }
 
   area
+}
+
+pub fn Ground.areas(self, cells: [Cell], period: Period? = none) -> Areas {
+  Areas {
+    cells: cells.size,
+    treated: @treated_area(cells, Treatment.all, period),
+    planted: @treated_area(cells, [:planting], period),
+    thinned: @treated_area(cells, [:thinning], period),
+  }
 }
 
 // Each job that was done on any of these cells, as a position in the history, the newest first.

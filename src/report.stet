@@ -3,10 +3,11 @@ import unicode
 import ./atlas { Atlas }
 import ./estate { Estate }
 import ./grid { Cell, letters }
-import ./log { Entry, Treatment }
+import ./ledger { Ledger }
+import ./log { Entry }
 import ./names { shape_name }
 import ./picture { legend, picture }
-import ./records { Ground, ancestry }
+import ./records { Areas, Ground, ancestry }
 
 // What an entry did, as in "ann split A".
 pub fn describe(estate: Estate, entry: Entry) -> Text {
@@ -43,7 +44,7 @@ pub fn report(estate: Estate, atlas: Atlas) -> Text {
   ground = Ground.of(atlas.layers.history, estate.grid().size())
   var text = "{picture(atlas.stands, ground)}{legend}\n"
   for stand, cells in atlas.stands.cells {
-    text.add("\n{stand + 1}. {atlas.names[stand]}: {areas(ground, cells)}\n")
+    text.add("\n{stand_line(atlas, stand, ground.areas(cells))}\n")
     for line in past(estate, atlas, ground, cells).lines() { text.add("   {line}\n") }
   }
 
@@ -52,14 +53,32 @@ pub fn report(estate: Estate, atlas: Atlas) -> Text {
   text
 }
 
-fn areas(ground: Ground, cells: [Cell]) -> Text {
-  treated = ground.treated_area(cells, Treatment.all)
-  summary = "{cells.size.with_noun("cell", "cells")}, {treated.with_commas()} treated"
-  if treated == 0 { return summary }
+// The stands with counted work, then the whole estate, and then the records.
+pub fn ledger_report(estate: Estate, atlas: Atlas, ledger: Ledger) -> Text {
+  var text = ""
+  for stand, areas in ledger.stands {
+    if areas.treated > 0 { text.add("{stand_line(atlas, stand, areas)}\n") }
+  }
 
-  kinds =
-    Treatment.all.map(kind => "{ground.treated_area(cells, [kind]).with_commas()} {kind.done}")
-  "{summary} ({kinds.join(", ")})"
+  text.add("In all: {figures(ledger.in_all)}\n")
+  for entry in ledger.counted { text.add("   {confirmation(estate, entry)}\n") }
+
+  names = ledger.left_out.map(entry => estate.entry_name(entry))
+  if not names.is_empty() {
+    text.add("Left out for having no date: {names.join(", ")}\n")
+  }
+
+  text
+}
+
+fn stand_line(atlas: Atlas, stand: Int, areas: Areas) -> Text {
+  "{stand + 1}. {atlas.names[stand]}: {figures(areas)}"
+}
+
+fn figures(areas: Areas) -> Text {
+  summary = "{areas.cells.with_noun("cell", "cells")}, {areas.treated.with_commas()} treated"
+  if areas.treated == 0 { return summary }
+  "{summary} ({areas.planted.with_commas()} planted, {areas.thinned.with_commas()} thinned)"
 }
 
 // A table with a row for each job and each ancestor, and how many of these cells it covered.

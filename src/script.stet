@@ -5,11 +5,13 @@ import ./edits { Choice, Edit }
 import ./estate { Estate, SurveyName, TabletName }
 import ./grid { Cell, Grid, Rectangle }
 import ./log { TabletId, Treatment }
+import ./records { Period }
 
 pub type Step =
   | make(TabletId, Edit)
   | crash(TabletId, during: Edit?)
   | show(TabletId)
+  | ledger(TabletId, Period?)
   | faults(Faults)
   | sync(group: List<TabletId>, max_ticks: Size?)
   | improvise(steps: Size)
@@ -104,6 +106,7 @@ fn parse_step(estate: Estate, words: [Text]) -> Step {
     id = parse_tablet(estate, name)
     return match words[1..] {
       ["show"] => :show(id)
+      ["ledger", ..] => :ledger(id, parse_period(words[2..]))
       ["crash"] => :crash(id, none)
       ["crash", "during", ..] => :crash(id, parse_edit(estate.grid(), words[3..]))
       else => :make(id, parse_edit(estate.grid(), words[1..]))
@@ -157,6 +160,22 @@ fn parse_work(grid: Grid, treatment: Treatment, take stand: Choice, words: [Text
 
 fn parse_date(word: Str) -> Date {
   Date.parse(word) else fail unreadable("{word} isn't a real day, written as YYYY-MM-DD")
+}
+
+fn parse_period(words: [Text]) -> Period? {
+  match words {
+    [] => none
+    [year] if Date.parse("{year}-01-01") is some(first) => Period {
+      first,
+      last: parse_date("{year}-12-31"),
+    }
+    [from, to] => {
+      (first, last) = (parse_date(from), parse_date(to))
+      if last < first { fail unreadable("the period ends before it starts") }
+      Period { first, last }
+    }
+    else => fail unreadable("a ledger's period is a year of four digits, or two dates")
+  }
 }
 
 fn parse_choice(grid: Grid, word: Str) -> Choice {

@@ -55,6 +55,14 @@ test "a date has to be a real day, written in full" {
     == "4: {date} isn't a real day, written as YYYY-MM-DD"
 }
 
+test "a ledger is for all dates, a year or two days" {
+  expect step("bo: ledger") == :ledger(1, none)
+  expect step("bo: ledger 0987") == step("bo: ledger 0987-01-01 0987-12-31")
+
+  day = parse_date("2024-02-29")
+  expect step("cy: ledger 2024-02-29 2024-02-29") == :ledger(2, Period { first: day, last: day })
+}
+
 test "a mistake in the crew or the survey" {
   expect complaint("# nothing") == "1: the script is empty"
   expect complaint("row A").starts_with("1: a script begins with its crew")
@@ -81,6 +89,15 @@ test "a mistake in a step" {
     ("ann: split A a1 on 2026-04-12", "\"on\" isn't a cell"),
     ("ann: strike", "expected split STAND"),
     ("ann: restore ann1 ann2", "expected split STAND"),
+    ("ann: ledger 26", "a ledger's period is"),
+    ("ann: ledger 02026", "a ledger's period is"),
+    ("ann: ledger +026", "a ledger's period is"),
+    ("ann: ledger 2026-01-01", "a ledger's period is"),
+    ("ann: ledger 2026-01-01 2026-01-02 2026-01-03", "a ledger's period is"),
+    ("ann: ledger 2025 2026", "2025 isn't a real day"),
+    ("ann: ledger 2026-01-01 2026-02-30", "2026-02-30 isn't a real day"),
+    ("ann: ledger 2026-01-02 2026-01-01", "the period ends before it starts"),
+    ("ann: crash during ledger", "expected split STAND"),
     ("ann: plant @", "\"\" isn't a cell"),
     ("ann show", "expected faults"),
     ("faults loss 100", "loss needs a percentage"),
