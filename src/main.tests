@@ -106,7 +106,7 @@ test "an improvised season with many torn writes prints what it always has" with
 
 test "work on marked cells is refused if none of them is in the stand" with scenarios {
   with_tool(() => {
-    expect run_command("", input: opening + "ann: thin A b1:c1\nann: thin A c1\n")
+    expect run_command("", input: opening + "ann: thin A b1:c1\nann: thin A c1 on 2026-06-01\n")
       == CommandResult {
         exit_code: 1,
         stdout: "ann1: ann thinned A (1 cell)\n",
@@ -122,5 +122,41 @@ test "a script with a day that never was isn't started" with scenarios {
       exit_code: 1,
       stderr: "stands: line 4: 2026-02-29 isn't a real day, written as YYYY-MM-DD\n",
     }
+  })
+}
+
+test "a tablet neither counts nor strikes a record that hasn't reached it" with scenarios {
+  script = "ann: plant A on 2026-05-01\nbo: ledger\nbo: strike ann1\n"
+  with_tool(() => {
+    expect run_command("", input: opening + script) == CommandResult {
+      exit_code: 1,
+      stdout: "ann1: ann planted A on 2026-05-01 (2 cells)\n"
+        + "\nThe ledger on bo's tablet, for all dates\nIn all: 3 cells, 0 treated\n\n",
+      stderr: "stands: line 5: there's no record of work called ann1 on this tablet\n",
+    }
+  })
+}
+
+test "a restored record can be struck again, but only once" with scenarios {
+  script = "tablets ann\nrow A A B\nann: plant A\n"
+    + "ann: strike ann1\nann: restore ann1\nann: strike ann1\nann: strike ann1\n"
+  with_tool(() => {
+    expect run_command("", input: script) == CommandResult {
+      exit_code: 1,
+      stdout: "ann1: ann planted A (2 cells)\n"
+        + "ann2: ann struck ann1\nann3: ann restored ann1\nann4: ann struck ann1\n",
+      stderr: "stands: line 7: ann1 is already struck on this tablet\n",
+    }
+  })
+}
+
+test "a split can't be struck" with scenarios {
+  with_tool(() => {
+    expect run_command("", input: "tablets ann\nrow A A B\nann: split A a1\nann: strike ann1\n")
+      == CommandResult {
+        exit_code: 1,
+        stdout: "ann1: ann split A into ann1a, ann1b\n",
+        stderr: "stands: line 4: there's no record of work called ann1 on this tablet\n",
+      }
   })
 }

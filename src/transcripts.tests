@@ -1,0 +1,230 @@
+// Whole scripts that keep a ledger, with all that they print. The owner wrote these.
+import ./play { play }
+import ./script { parse }
+
+fn printed(script: Str) -> Text {
+  var output = ""
+  play(parse(script), 1, said => output.add(said))
+  output
+}
+
+test "dated work on parts of a stand is added up by stands that were drawn without seeing it" {
+  script = """
+    tablets ann bo
+    row Ridge Ridge Ridge Creek
+    row Ridge Ridge Ridge Creek
+    ann: plant Ridge a1:b1 c2:d2 on 2026-04-12
+    ann: thin Ridge a1:a2 on 2025-12-31
+    ann: plant @a1 b1:c1 on 2026-12-31
+    bo: split Ridge a1:a2
+    bo: thin Creek
+    bo: plant Creek d1 on 2026-04-12
+    sync
+    bo: show
+    bo: ledger 2026
+    ann: ledger 2025-12-31 2026-04-11
+    ann: ledger
+    """
+  expect printed(script) == """
+    ann1: ann planted Ridge on 2026-04-12 (3 cells)
+    ann2: ann thinned Ridge on 2025-12-31 (2 cells)
+    ann3: ann planted Ridge on 2026-12-31 (2 cells)
+    bo1: bo split Ridge into bo1a, bo1b
+    bo2: bo thinned Creek (2 cells)
+    bo3: bo planted Creek on 2026-04-12 (1 cell)
+    sync ann, bo: agreed after 2 ticks (8 sent, 0 lost, 0 repeated, 0 crashes)
+
+    The map on bo's tablet, from 6 entries
+
+        a   b   c   d
+      ┌───┬───────┬───┐
+    1 │1* │2^   ^ │3* │
+      │   │       │   │
+    2 │ / │ .   ^ │ / │
+      └───┴───────┴───┘
+    ^ planted   / thinned   * both   . untreated
+
+    1. bo1a: 2 cells, 2 treated (1 planted, 2 thinned)
+       work  ann2   2 of 2  ann thinned Ridge on 2025-12-31
+       work  ann1   1 of 2  ann planted Ridge on 2026-04-12
+       from  bo1a   2 of 2  bo split Ridge
+       from  Ridge  2 of 2  surveyed
+
+    2. bo1b: 4 cells, 3 treated (3 planted, 0 thinned)
+       work  ann3   2 of 4  ann planted Ridge on 2026-12-31
+       work  ann1   2 of 4  ann planted Ridge on 2026-04-12
+       from  bo1b   4 of 4  bo split Ridge
+       from  Ridge  4 of 4  surveyed
+
+    3. Creek: 2 cells, 2 treated (1 planted, 2 thinned)
+       work  bo3    1 of 2  bo planted Creek on 2026-04-12
+       work  bo2    2 of 2  bo thinned Creek
+       from  Creek  2 of 2  surveyed
+
+
+    The ledger on bo's tablet, from 2026-01-01 to 2026-12-31
+    1. bo1a: 2 cells, 1 treated (1 planted, 0 thinned)
+    2. bo1b: 4 cells, 3 treated (3 planted, 0 thinned)
+    3. Creek: 2 cells, 1 treated (1 planted, 0 thinned)
+    In all: 8 cells, 5 treated (5 planted, 0 thinned)
+       ann1: ann planted Ridge on 2026-04-12 (3 cells)
+       bo3: bo planted Creek on 2026-04-12 (1 cell)
+       ann3: ann planted Ridge on 2026-12-31 (2 cells)
+    Left out for having no date: bo2
+
+
+    The ledger on ann's tablet, from 2025-12-31 to 2026-04-11
+    1. bo1a: 2 cells, 2 treated (0 planted, 2 thinned)
+    In all: 8 cells, 2 treated (0 planted, 2 thinned)
+       ann2: ann thinned Ridge on 2025-12-31 (2 cells)
+    Left out for having no date: bo2
+
+
+    The ledger on ann's tablet, for all dates
+    1. bo1a: 2 cells, 2 treated (1 planted, 2 thinned)
+    2. bo1b: 4 cells, 3 treated (3 planted, 0 thinned)
+    3. Creek: 2 cells, 2 treated (1 planted, 2 thinned)
+    In all: 8 cells, 7 treated (5 planted, 4 thinned)
+       ann2: ann thinned Ridge on 2025-12-31 (2 cells)
+       ann1: ann planted Ridge on 2026-04-12 (3 cells)
+       bo3: bo planted Creek on 2026-04-12 (1 cell)
+       ann3: ann planted Ridge on 2026-12-31 (2 cells)
+       bo2: bo thinned Creek (2 cells)
+
+
+    """
+}
+
+test "a strike that a restore didn't see still stands after a split, a crash and a sync" {
+  script = """
+    tablets cy ann bo
+    row Ridge Ridge Ridge Creek
+    row Ridge Ridge Ridge Creek
+    ann: thin Ridge on 2026-02-03
+    ann: thin Ridge a1 on 2026-02-04
+    sync
+    bo: strike ann1
+    cy: strike ann1
+    ann: split Ridge c1:c2
+    sync ann bo
+    bo: restore ann1
+    bo: ledger 2026
+    cy: crash
+    sync
+    ann: show
+    ann: restore ann1
+    ann: ledger 2026
+    """
+  expect printed(script) == """
+    ann1: ann thinned Ridge on 2026-02-03 (6 cells)
+    ann2: ann thinned Ridge on 2026-02-04 (1 cell)
+    sync cy, ann, bo: agreed after 3 ticks (13 sent, 0 lost, 0 repeated, 0 crashes)
+    bo1: bo struck ann1
+    cy1: cy struck ann1
+    ann3: ann split Ridge into ann3a, ann3b
+    sync ann, bo: agreed after 2 ticks (8 sent, 0 lost, 0 repeated, 0 crashes)
+    bo2: bo restored ann1
+
+    The ledger on bo's tablet, from 2026-01-01 to 2026-12-31
+    1. ann3a: 4 cells, 4 treated (0 planted, 4 thinned)
+    2. ann3b: 2 cells, 2 treated (0 planted, 2 thinned)
+    In all: 8 cells, 6 treated (0 planted, 6 thinned)
+       ann1: ann thinned Ridge on 2026-02-03 (6 cells)
+       ann2: ann thinned Ridge on 2026-02-04 (1 cell)
+
+    cy crashes, and restarts with 3 entries
+    sync cy, ann, bo: agreed after 3 ticks (15 sent, 0 lost, 0 repeated, 0 crashes)
+
+    The map on ann's tablet, from 6 entries
+
+        a   b   c   d
+      ┌───────┬───┬───┐
+    1 │1/   . │2. │3. │
+      │       │   │   │
+    2 │ .   . │ . │ . │
+      └───────┴───┴───┘
+    ^ planted   / thinned   * both   . untreated
+
+    1. ann3a: 4 cells, 1 treated (0 planted, 1 thinned)
+       work  ann2   1 of 4  ann thinned Ridge on 2026-02-04
+       work  ann1   4 of 4  ann thinned Ridge on 2026-02-03 (struck by cy1)
+       from  ann3a  4 of 4  ann split Ridge
+       from  Ridge  4 of 4  surveyed
+
+    2. ann3b: 2 cells, 0 treated
+       work  ann1   2 of 2  ann thinned Ridge on 2026-02-03 (struck by cy1)
+       from  ann3b  2 of 2  ann split Ridge
+       from  Ridge  2 of 2  surveyed
+
+    3. Creek: 2 cells, 0 treated
+       from  Creek  2 of 2  surveyed
+
+    ann4: ann restored ann1
+
+    The ledger on ann's tablet, from 2026-01-01 to 2026-12-31
+    1. ann3a: 4 cells, 4 treated (0 planted, 4 thinned)
+    2. ann3b: 2 cells, 2 treated (0 planted, 2 thinned)
+    In all: 8 cells, 6 treated (0 planted, 6 thinned)
+       ann1: ann thinned Ridge on 2026-02-03 (6 cells)
+       ann2: ann thinned Ridge on 2026-02-04 (1 cell)
+
+
+    """
+}
+
+test "two strikes are listed in the crew's order, and a period can be empty or one day long" {
+  script = """
+    tablets bo ann
+    row A A B
+    bo: plant A
+    bo: thin B
+    sync
+    ann: strike bo1
+    bo: plant A b1 on 2024-02-29
+    bo: strike bo1
+    sync
+    bo: show
+    ann: ledger 2023
+    ann: ledger 2024-02-29 2024-02-29
+    """
+  expect printed(script) == """
+    bo1: bo planted A (2 cells)
+    bo2: bo thinned B (1 cell)
+    sync bo, ann: agreed after 2 ticks (6 sent, 0 lost, 0 repeated, 0 crashes)
+    ann1: ann struck bo1
+    bo3: bo planted A on 2024-02-29 (1 cell)
+    bo4: bo struck bo1
+    sync bo, ann: agreed after 2 ticks (8 sent, 0 lost, 0 repeated, 0 crashes)
+
+    The map on bo's tablet, from 5 entries
+
+        a   b   c
+      ┌───────┬───┐
+    1 │1.   ^ │2/ │
+      └───────┴───┘
+    ^ planted   / thinned   * both   . untreated
+
+    1. A: 2 cells, 1 treated (1 planted, 0 thinned)
+       work  bo3  1 of 2  bo planted A on 2024-02-29
+       work  bo1  2 of 2  bo planted A (struck by bo4, ann1)
+       from  A    2 of 2  surveyed
+
+    2. B: 1 cell, 1 treated (0 planted, 1 thinned)
+       work  bo2  1 of 1  bo thinned B
+       from  B    1 of 1  surveyed
+
+
+    The ledger on ann's tablet, from 2023-01-01 to 2023-12-31
+    In all: 3 cells, 0 treated
+    Left out for having no date: bo2
+
+
+    The ledger on ann's tablet, from 2024-02-29 to 2024-02-29
+    1. A: 2 cells, 1 treated (1 planted, 0 thinned)
+    In all: 3 cells, 1 treated (1 planted, 0 thinned)
+       bo3: bo planted A on 2024-02-29 (1 cell)
+    Left out for having no date: bo2
+
+
+    """
+}
