@@ -1,4 +1,4 @@
-// What the seasons' model expects `show` to print.
+// What the seasons' model expects `show` and `ledger` to print.
 import ./log { Treatment }
 import ./model { Deed, Model, Outline, View, stands_in }
 
@@ -18,6 +18,42 @@ pub fn check_report(model: Model, known: Set<Int>, view: View, report: Str) {
 
   notes = paragraphs[stands.size + 1..].flat_map(paragraph => paragraph.lines())
   check_notes(model, known, outlines, stands, notes)
+}
+
+// Dates are compared as text. `lines` are those after the heading.
+pub fn check_ledger(
+  model: Model,
+  known: Set<Int>,
+  view: View,
+  period: (Text, Text)?,
+  lines: [Str],
+) {
+  work = model.standing_work(known).sorted_by(deed => (deed.date else "undated", deed.author))
+  counted = work.filter(deed => {
+    (first, last) = period else return true
+    deed.date is some(day) and first <= day <= last
+  })
+
+  var expected = List<Text>()
+  for at, stand in stands_in(view) {
+    if counted.any(deed => deed.shapes[0].has_any(stand)) {
+      expected.push("{at + 1}. {view[stand.keys()[0]]}: {areas(counted, stand)}")
+    }
+  }
+
+  expected.push("In all: {areas(counted, Set.of(model.cells()))}")
+  for deed in counted {
+    expected.push(
+      "   {deed.name}: {deed.summary} ({deed.shapes[0].size.with_noun("cell", "cells")})"
+    )
+  }
+
+  undated = work.filter(deed => deed.date is none).map(deed => deed.name)
+  if period is not none and not undated.is_empty() {
+    expected.push("Left out for having no date: {undated.join(", ")}")
+  }
+
+  expect lines.join("\n") == expected.join("\n")
 }
 
 fn has_had(work: [Deed], cell: Int, treatment: Treatment) -> Bool {

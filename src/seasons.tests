@@ -10,9 +10,9 @@ import ./log { Treatment }
 import ./model { Model, View, check_own_edit }
 import ./model_borders { check_borders }
 import ./model_names { check_names }
-import ./model_report { check_report }
+import ./model_report { check_ledger, check_report }
 import ./play { perform }
-import ./records { Ground, ancestry }
+import ./records { Ground, Period, ancestry }
 import ./sketches { estate_of }
 
 // The history has the model's order, and each entry saw just what its author's tablet then held.
@@ -66,6 +66,22 @@ fn view_of(edit crew: Crew, id: Size) -> View {
 const days: List<Text> = [
   "0999-06-15", "2025-12-31", "2026-01-01", "2026-02-10", "2026-10-02", "2026-12-31", "2027-01-01",
 ]
+
+fn date_of(day: Str) -> Date { Date.parse(day) else panic("the seasons' days are real") }
+
+// Checks the ledger for all dates, and for a period.
+fn check_ledgers(model: Model, known: Set<Int>, edit crew: Crew, id: Size) {
+  // The season's own generator is left alone, so that checking doesn't change what happens.
+  var rng = random.new(known.size)
+  ends = [days[rng.below(days.size)], days[rng.below(days.size)]].sorted()
+  periods: List<(Text, Text)?> = [none, (ends[0], ends[1])]
+  for period in periods {
+    asked = period.map(((first, last)) => Period { first: date_of(first), last: date_of(last) })
+    var said = ""
+    perform(edit crew, :ledger(id, asked), edit rng, lines => said.add(lines))
+    check_ledger(model, known, view_of(edit crew, id), period, said.trim().lines()[1..])
+  }
+}
 
 // `improvise` only records undated work on whole stands, so the other records are made up here.
 fn random_record(view: View, edit rng: random.Rng) -> Edit {
@@ -158,6 +174,7 @@ fn play_season(survey: Str, seed: Int, steps: Int, keeps_records: Bool = false) 
         check_names(model, known, view)
         check_records(model, known, edit crew, tablet)
         check_report(model, known, view, report)
+        check_ledgers(model, known, edit crew, tablet)
         shown[tally] = (view, report)
       }
     }
