@@ -5,7 +5,7 @@ import ./estate { Estate }
 import ./grid { Cell, Grid, Rectangle }
 import ./log { Act, Correction, Drawing, Entry, EntryId, Treatment, Work }
 import ./patches { Patches }
-import ./strikes { unlifted_strikes }
+import ./strikes { is_struck, unlifted_strikes }
 
 pub type Choice = named(Text) | at(Cell)
 
@@ -60,6 +60,15 @@ pub fn act_for(estate: Estate, atlas: Atlas, change: Edit) -> Act {
     result is :drawing(drawing)
       and covers_just(drawing, atlas, choices)
       and every _, piece in drawing.piece { piece == 0 }
+  }
+
+  // Only a record of work can be corrected: struck if it's unstruck, and restored if it's struck.
+  claim if succeeds and change is :correct(how, name) {
+    any entry in atlas.layers.history {
+      is_record_called(estate, entry, name)
+        and result.corrects(how, entry.id())
+        and is_struck(atlas.layers.history, entry.id()) == (how == :restore)
+    }
   }
 
   claim if succeeds and result is :drawing(drawing) { drawing.has_true_sizes() }
@@ -119,15 +128,18 @@ fn find(atlas: Atlas, choice: Choice) -> Int {
   }
 }
 
+fn is_record_called(estate: Estate, entry: Entry, name: Str) -> Bool {
+  entry.act.as_work() is not none and estate.entry_name(entry) == name
+}
+
 fn record_to_correct(
   estate: Estate,
   history: [Frozen<Entry>],
   how: Correction,
   name: Str,
 ) -> EntryId {
-  at = history.find_where(
-    entry => entry.act.as_work() is not none and estate.entry_name(entry) == name
-  ) else fail Mistake.unknown_record(name)
+  at = history.find_where(entry => is_record_called(estate, entry, name))
+    else fail Mistake.unknown_record(name)
   is_unstruck = unlifted_strikes(history)[at].is_empty()
   match how {
     :strike => if not is_unstruck { fail Mistake.already_struck(name) }

@@ -6,7 +6,7 @@ import ./estate { Estate }
 import ./grid { Cell }
 import ./layers { Shape }
 import ./log { Entry, Treatment }
-import ./strikes { is_struck, unlifted_strikes }
+import ./strikes { are_unlifted_strikes, is_struck, unlifted_strikes }
 
 // Some of a stand's cells, and where they came from or what was done to them.
 pub data Share<T> { of: T, cells: Size }
@@ -77,6 +77,7 @@ pub type Ground {
       if was_done_on(entry, cell) { jobs.has(job) }
     }
   }
+  claim are_unlifted_strikes(@history, @struck_by)
 
 pub fn Ground.of(take history: List<Frozen<Entry>>, cell_count: Size) -> Ground {
   claim identical(result.history, old history) and result.work_on.size == cell_count
