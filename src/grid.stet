@@ -7,6 +7,12 @@ pub data Grid { width: Size, height: Size } where width >= 1 and height >= 1
 
 pub fn Grid.size(self) -> Size { @width * @height }
 
+pub fn Grid.cells(self) -> List<Cell> {
+  claim result.size == @size() and every at, cell in result { cell == at }
+
+  List.filled_by(@size(), cell => Cell(cell))
+}
+
 // Two cells touch if they share a side. Meeting at a corner doesn't count.
 pub spec fn Grid.touches(self, a: Int, b: Int) -> Bool {
   (b == a + 1 and b % @width != 0)

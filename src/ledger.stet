@@ -1,8 +1,11 @@
 // Adds up a period's work, by the stands on a map.
 import ./atlas { Atlas }
 import ./grid { Cell }
-import ./log { Entry }
-import ./records { Areas, Ground, Period }
+import ./layers { History }
+import ./log { Entry, EntryId, Treatment }
+import ./patches { counts_add_up }
+import ./records { Areas, Ground, Period, are_areas_of, is_counted, was_treated }
+import ./strikes { is_struck }
 
 pub data Ledger {
   stands: List<Areas>,  // for every stand, even one with no counted work
@@ -13,8 +16,28 @@ pub data Ledger {
 
 // With no period, it's of all work, dated or not.
 pub fn Ledger.of(atlas: Atlas, period: Period?) -> Ledger {
-  cell_count = atlas.stands.owner.size
-  ground = Ground.of(atlas.layers.history, cell_count)
+  // Each figure counts just the cells that have had counted work, once each.
+  claim are_areas_of(result.in_all, atlas.layers.history, atlas.stands.grid.cells(), period)
+  claim result.stands.size == atlas.stands.cells.size and every stand, areas in result.stands {
+    are_areas_of(areas, atlas.layers.history, atlas.stands.cells[stand], period)
+  }
+
+  // It lists just the records that it counts.
+  claim every entry in result.counted {
+    atlas.layers.history.has(entry) and is_counted(atlas.layers.history, entry, period)
+  }
+
+  claim every entry in atlas.layers.history {
+    if is_counted(atlas.layers.history, entry, period) { result.counted.has(entry) }
+  }
+
+  // The stands' figures add up to those for the whole estate.
+  claim result.stands.sum(areas => areas.treated) == result.in_all.treated
+  claim result.stands.sum(areas => areas.planted) == result.in_all.planted
+  claim result.stands.sum(areas => areas.thinned) == result.in_all.thinned
+
+  all = atlas.stands.grid.cells()
+  ground = Ground.of(atlas.layers.history, all.size)
   var counted = List<Frozen<Entry>>(), left_out = List<Frozen<Entry>>()
   for job, entry in ground.history {
     if ground.counts(job, period) {
@@ -24,11 +47,48 @@ pub fn Ledger.of(atlas: Atlas, period: Period?) -> Ledger {
     }
   }
 
+  proof counts_add_up(
+    atlas.stands,
+    all,
+    cell => was_treated(ground.history, cell, [:planting, :thinning], period),
+  )
+  proof counts_add_up(
+    atlas.stands,
+    all,
+    cell => was_treated(ground.history, cell, [:planting], period),
+  )
+  proof counts_add_up(
+    atlas.stands,
+    all,
+    cell => was_treated(ground.history, cell, [:thinning], period),
+  )
   Ledger {
     stands: atlas.stands.cells.map(cells => ground.areas(cells, period)),
-    in_all: ground.areas(List.filled_by(cell_count, cell => Cell(cell)), period),
+    in_all: ground.areas(all, period),
     counted: counted.sorted_by(entry => place_in_ledger(entry)),
     left_out: left_out.sorted_by(entry => place_in_ledger(entry)),
+  }
+}
+
+// No split or combination changes how many of some cells were treated. "In all" is that count for
+// every cell of the grid, so none changes it either.
+pub proof fn drawings_change_no_area(a: History, b: History, cells: [Cell], period: Period?) {
+  require only_adds_drawings(a, b) and only_adds_drawings(b, a)
+  claim every areas: Areas {
+    are_areas_of(areas, a, cells, period) == are_areas_of(areas, b, cells, period)
+  }
+
+  prove every record: EntryId { is_struck(a, record) == is_struck(b, record) }
+  prove every cell in cells {
+    every treatments: List<Treatment> {
+      was_treated(a, cell, treatments, period) == was_treated(b, cell, treatments, period)
+    }
+  }
+}
+
+spec fn only_adds_drawings(history: History, other: History) -> Bool {
+  every entry in history {
+    entry.act is :drawing(_) or any same in other { identical(same, entry) }
   }
 }
 

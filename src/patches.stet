@@ -32,6 +32,52 @@ pub type Patches {
   claim is_partition(@owner, @cells)
   claim every patch in @cells { is_connected(@grid, patch) }
 
+// Counting cells patch by patch gives the same as counting them over the whole grid.
+pub proof fn counts_add_up(patches: Patches, all: [Cell], passes: fn(Cell) -> Bool) {
+  require all.size == patches.owner.size and every at, cell in all { cell == at }
+  claim patches.cells.sum(cells => cells.count(passes)) == all.count(passes)
+
+  counts_add_up_below(patches, all, all.size, passes)
+  prove every cells in patches.cells { cells.count(passes) == count_below(cells, all.size, passes) }
+}
+
+spec fn count_below(cells: [Cell], end: Int, passes: fn(Cell) -> Bool) -> Int {
+  cells.count(cell => cell < end and passes(cell))
+}
+
+// Each further cell adds to the count of just one patch.
+proof fn counts_add_up_below(patches: Patches, all: [Cell], end: Int, passes: fn(Cell) -> Bool) {
+  require all.size == patches.owner.size and every at, cell in all { cell == at }
+  require 0 <= end <= all.size
+  decreases end
+  claim patches.cells.sum(cells => count_below(cells, end, passes)) == all[..end].count(passes)
+
+  if end > 0 {
+    last = all[end - 1]
+    counts_add_up_below(patches, all, last, passes)
+    prove every patch, cells in patches.cells {
+      count_below(cells, end, passes)
+        == count_below(cells, last, passes) + Int(patch == patches.owner[last] and passes(last))
+    } by {
+      if cells.find(last) is some(at) {
+        count_differs_at(
+          cells,
+          at,
+          cell => cell < end and passes(cell),
+          cell => cell < last and passes(cell),
+        )
+      }
+    }
+
+    sum_differs_at(
+      patches.cells,
+      patches.owner[last],
+      cells => count_below(cells, end, passes),
+      cells => count_below(cells, last, passes),
+    )
+  }
+}
+
 const unclaimed = -1
 
 // Finds the largest connected patches whose cells all have the same label.

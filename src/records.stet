@@ -47,7 +47,7 @@ pub spec fn is_counted(history: [Frozen<Entry>], entry: Entry, period: Period?) 
 
 pub spec fn was_treated(
   history: [Frozen<Entry>],
-  cell: Int,
+  cell: Cell,
   treatments: [Treatment],
   period: Period?,
 ) -> Bool {
@@ -61,6 +61,19 @@ pub spec fn was_treated(
 
 // How many cells there are, and how many of them have had any work, and each kind.
 pub data Areas { cells: Size, treated: Size, planted: Size, thinned: Size }
+
+pub spec fn are_areas_of(
+  areas: Areas,
+  history: [Frozen<Entry>],
+  cells: [Cell],
+  period: Period?,
+) -> Bool {
+  areas.cells == cells.size
+    and areas.treated
+      == cells.count(cell => was_treated(history, cell, [:planting, :thinning], period))
+    and areas.planted == cells.count(cell => was_treated(history, cell, [:planting], period))
+    and areas.thinned == cells.count(cell => was_treated(history, cell, [:thinning], period))
+}
 
 // The work that was done on each cell.
 pub type Ground {
@@ -142,9 +155,11 @@ pub fn Ground.treated_area(
 }
 
 pub fn Ground.areas(self, cells: [Cell], period: Period? = none) -> Areas {
+  claim are_areas_of(result, @history, cells, period)
+
   Areas {
     cells: cells.size,
-    treated: @treated_area(cells, Treatment.all, period),
+    treated: @treated_area(cells, [:planting, :thinning], period),
     planted: @treated_area(cells, [:planting], period),
     thinned: @treated_area(cells, [:thinning], period),
   }
