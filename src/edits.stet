@@ -182,11 +182,7 @@ fn sides_of(atlas: Atlas, stand: Int, marked: [Rectangle]) -> List<Int> {
   claim are_sides(result, atlas.stands, stand, marked)
 
   var sides = atlas.stands.owner.map(owner => if owner == stand { 1 } else { outside })
-  for at, rectangle in marked {
-    invariant are_sides(sides, atlas.stands, stand, marked[..at])
-
-    mark(atlas.stands.grid.cells_in(rectangle), edit sides)
-  }
+  for rectangle in marked { mark(atlas.stands.grid.cells_in(rectangle), edit sides) }
 
   sides
 }

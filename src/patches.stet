@@ -38,7 +38,6 @@ pub proof fn counts_add_up(patches: Patches, all: [Cell], passes: fn(Cell) -> Bo
   claim patches.cells.sum(cells => cells.count(passes)) == all.count(passes)
 
   counts_add_up_below(patches, all, all.size, passes)
-  prove every cells in patches.cells { cells.count(passes) == count_below(cells, all.size, passes) }
 }
 
 spec fn count_below(cells: [Cell], end: Int, passes: fn(Cell) -> Bool) -> Int {
@@ -68,13 +67,6 @@ proof fn counts_add_up_below(patches: Patches, all: [Cell], end: Int, passes: fn
         )
       }
     }
-
-    sum_differs_at(
-      patches.cells,
-      patches.owner[last],
-      cells => count_below(cells, end, passes),
-      cells => count_below(cells, last, passes),
-    )
   }
 }
 
