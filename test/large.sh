@@ -71,6 +71,39 @@ printf 'ann: show\nbo: show\n' | cat script - | "$PROGRAM" > out
 [ "$(grep -c '^[0-9]*\. ann1[a-z]*: ' out)" = 104 ]
 [ "$(grep -c '^[0-9]*\. bo1[a-z]*: ' out)" = 104 ]
 
+# A ledger of a million cells, whose stands were redrawn by someone who hadn't seen the work.
+{
+  echo 'tablets ann bo'
+  survey 1000 1000
+  echo 'ann: plant S0x0 a1:all600 on 2026-04-12'
+  echo 'ann: thin S0x0 a401:all900 on 2026-09-01'
+  echo 'ann: thin S0x0 on 2026-09-02'
+  echo 'ann: strike ann3'
+  echo 'bo: split S0x0 a1:all500'
+  echo 'sync'
+  echo 'bo: ledger 2026'
+} | "$PROGRAM" | sed '1,/^The ledger/d' > out
+cmp out - <<'END'
+1. bo1a: 500,000 cells, 500,000 treated (500,000 planted, 100,000 thinned)
+2. bo1b: 500,000 cells, 400,000 treated (100,000 planted, 400,000 thinned)
+In all: 1,000,000 cells, 900,000 treated (600,000 planted, 500,000 thinned)
+   ann1: ann planted S0x0 on 2026-04-12 (600,000 cells)
+   ann2: ann thinned S0x0 on 2026-09-01 (500,000 cells)
+
+END
+
+# One record is struck and restored 3,000 times. This takes under a second, so long as each restore
+# doesn't go through every strike.
+{
+  echo 'tablets ann'
+  survey 1 1
+  echo 'ann: plant S0x0'
+  for _ in $(seq 3000); do printf 'ann: strike ann1\nann: restore ann1\n'; done
+  printf 'ann: strike ann1\nann: show\n'
+} > script
+(ulimit -t 10; "$PROGRAM" script > out)
+grep -q 'ann planted S0x0 (struck by ann6002)$' out
+
 # A long season.
 {
   echo 'tablets ann bo cy dee eve'
