@@ -2,7 +2,9 @@
 
 ## Open questions about the spec
 
-None.
+- What should happen when two stands are given one name? The ticket on naming doesn't say, and taken
+  at its word it would break rules 4 and 6. Those win, so for now a name that's in use on the tablet
+  is refused, and if a sync brings two together, one becomes `Oakwood@a1`. The details are below.
 
 ## Rules that must always hold
 
@@ -18,6 +20,8 @@ None.
 8. No strike, restore or redrawing erases a record or moves it off its cells.
 9. In a ledger, the stands' treated, planted and thinned figures add up to those "In all", which no
    split or combination changes.
+10. A stand only bears a given name that someone gave to exactly its cells.
+11. A naming draws no boundary, and changes no stand's cells or treated area.
 
 ## Other rules that a user would notice
 
@@ -38,8 +42,8 @@ None.
   or `Ridge`, is refused when its line is reached, as an unknown stand is.
 - A ledger counts the period's unstruck records by the stands on the map now. Undated records are
   only counted when there's no period.
-- A script without marked work, dates, strikes or ledgers prints what it did before there were any,
-  for every seed. So `improvise` makes none of them.
+- A script without marked work, dates, strikes, ledgers or namings prints what it did before there
+  were any, for every seed. So `improvise` makes none of them.
 - A stand's ancestors are all the shapes that any of its cells has been in, including those of
   combinations that fell short. A piece doesn't descend from a stand whose ground it doesn't have.
 - Where a combination meets a boundary that it didn't see, the two sides stay in different stands,
@@ -56,10 +60,21 @@ None.
 - The report's last lines name each combination that a stand's border runs through, unless someone
   who saw the combination has redrawn that ground. For each two of its stands that face each other,
   they name a split that keeps those apart, though there may be others.
-- If several drawings have just the same ground as a stand, it takes the name of the last in the
-  history that all tablets agree on. So a sync can rename a stand that hasn't changed.
-- A name without `@` always means the same ground. One with `@` can mean other ground on a tablet
-  that holds other entries.
+- If several drawings have just the same ground as a stand that has no given name, it takes the name
+  of the last in the history that all tablets agree on. So a sync can rename a stand that hasn't
+  changed.
+- A given name goes with the ground. A naming counts until someone who had seen it draws exactly its
+  cells as one shape, and a stand goes by the last naming of exactly its cells that still counts.
+- A naming is refused if another stand on the forester's map has that name. Any other name is free,
+  even one from the survey or one that was given before.
+- If a sync leaves several stands with one given name, the last naming in the history keeps it, and
+  the others add their first cells, as in `Oakwood@a1`. They all do if a surveyed stand that has no
+  given name is on the map under that name.
+- `Oakwood@a1` keeps its `@` when someone who sees it splits, combines or renames Oakwood, since an
+  edit leaves other stands alone. It can then be named Oakwood again. A drawing over its ground that
+  they hadn't seen also ends that.
+- A name without `@` that's made of entries' names always means the same ground. One with `@` can
+  mean other ground on a tablet that holds other entries, and so can any name that has been given.
 - A refused edit stops the script. A line that can't be read stops it before anything is played.
 - Messages still in flight when a sync ends can arrive in a later sync that has both their tablets.
 - A crash can tear the write that's under way, but flash never loses an earlier one. Nothing is kept
