@@ -1,9 +1,9 @@
 // Turns what a forester asks for into an act on cells or on a record, using the map that they see.
 import time { Date }
 import ./atlas { Atlas }
-import ./estate { Estate }
+import ./estate { Estate, SurveyName }
 import ./grid { Cell, Grid, Rectangle }
-import ./log { Act, Correction, Drawing, Entry, EntryId, Treatment, Work }
+import ./log { Act, Correction, Drawing, Entry, EntryId, Naming, Treatment, Work }
 import ./patches { Patches }
 import ./strikes { is_struck, unlifted_strikes }
 
@@ -14,6 +14,7 @@ pub type Edit =
   | combine(stands: List<Choice>)
   | treat(Treatment, stand: Choice, marked: List<Rectangle>, Date?)  // no marks mean all of it
   | correct(Correction, record: Text)
+  | name(stand: Choice, SurveyName)
 
 pub type Mistake =
   | unknown_stand(Text)
@@ -84,6 +85,7 @@ pub fn act_for(estate: Estate, atlas: Atlas, change: Edit) -> Act {
     }
     :correct(how, name) =>
       :correction(how, record_to_correct(estate, atlas.layers.history, how, name))
+    :name(choice, name) => :naming(naming_of(atlas, find(atlas, choice), name))
   }
 }
 
@@ -147,6 +149,10 @@ fn record_to_correct(
   }
 
   history[at].id()
+}
+
+fn naming_of(atlas: Atlas, stand: Int, name: Str) -> Naming {
+  Naming { name, stand: atlas.names[stand], cells: atlas.stands.cells[stand] }
 }
 
 fn split(atlas: Atlas, stand: Int, marked: [Rectangle]) -> Drawing {

@@ -42,9 +42,14 @@ test "unlike a split, work can mark all of its stand" {
     == act(:treat(:planting, :named("A"), [], none))
 }
 
+test "a name is given to the cells that the forester sees" {
+  expect act(:name(:at(7), "Oak")) == :naming(Naming { name: "Oak", stand: "B", cells: [3, 7] })
+}
+
 test "edits that make no sense are refused" {
   expect act(:treat(:planting, :named("E"), [], none)) fails Mistake.unknown_stand("E")
   expect act(:treat(:planting, :named("A"), marks([3, 4]), none)) fails Mistake.nothing_marked("A")
+  expect act(:name(:named("E"), "Oak")) fails Mistake.unknown_stand("E")
   expect act(:split(:named("A"), marks([3]))) fails Mistake.one_side_only("A")
   expect act(:split(:named("A"), marks([0, 1, 2]))) fails Mistake.one_side_only("A")
   expect act(:combine([:named("A"), :at(1)])) fails Mistake.too_few_stands

@@ -38,6 +38,9 @@ pub table Correction | done: Str {
   restore            | "restored"
 }
 
+// A name is tied to its cells, as work is. `stand` is what the forester saw them called.
+pub data Naming { name: Text, stand: Text, cells: List<Cell> }
+
 // An entry, given by its author and by how many they had made before it.
 pub data EntryId { author: TabletId, index: Size }
 
@@ -48,12 +51,13 @@ pub type Act =
   | work(Work)
   | dated_work(Work, Date)
   | correction(Correction, record: EntryId)
+  | naming(Naming)
 
 // The work that this records, whether or not it's dated.
 pub fn Act.as_work(self) -> read Work? {
   match self {
     :work(work) | :dated_work(work, _) => work
-    :drawing(_) | :correction(_, _) => none
+    :drawing(_) | :correction(_, _) | :naming(_) => none
   }
 }
 

@@ -69,6 +69,7 @@ pub fn Model.deed(self, author: Int, take seen: Set<Int>, view: View, change: Ed
     :treat(:thinning, choice, _, _) => ("thinned", [choice])
     :correct(:strike, record) => ("struck", [:named(record)])
     :correct(:restore, record) => ("restored", [:named(record)])
+    :name(choice, _) => ("named", [choice])
   }
 
   names = choices.map(choice => chosen_name(view, choice))

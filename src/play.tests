@@ -75,6 +75,17 @@ test "a restore that a crash interrupts happens wholly or not at all" {
   ])
 }
 
+test "a naming is a numbered edit, which is saved and synced, but isn't a record of work" {
+  script = "ann: name @a1 Oak\nann: crash\nsync\nbo: crash\n"
+  lines = played(script)
+  expect lines[..2] == ["ann1: ann named A Oak", "ann crashes, and restarts with 1 entry"]
+  expect lines[3] == "bo crashes, and restarts with 1 entry"
+  expect played(script + "bo: strike ann1") fails BadLine {
+    number: 7,
+    reason: "there's no record of work called ann1 on this tablet",
+  }
+}
+
 test "each fault that a script names is set, and lasts until the next such line" {
   script = parse(opening + "faults loss 1 delay 2 repeat 3 crash 4\nfaults delay 5")
   var crew = Crew(Frozen.of(script.estate), 1), rng = random.new(1)

@@ -16,6 +16,7 @@ pub fn describe(estate: Estate, entry: Entry) -> Text {
     :work(work) => "{author} {work.treatment.done} {work.stand}"
     :dated_work(work, date) => "{author} {work.treatment.done} {work.stand} on {date}"
     :correction(how, record) => "{author} {how.done} {estate.name_of(record)}"
+    :naming(naming) => "{author} named {naming.stand} {naming.name}"
     :drawing(drawing) => {
       verb = if entry.is_combination() { "combined" } else { "split" }
       "{author} {verb} {drawing.replaces.join(", ")}"
@@ -28,7 +29,7 @@ pub fn confirmation(estate: Estate, entry: Entry) -> Text {
   name = estate.entry_name(entry)
   outcome = match entry.act {
     :work(work) | :dated_work(work, _) => " ({work.cells.size.with_noun("cell", "cells")})"
-    :correction(_, _) => ""
+    :correction(_, _) | :naming(_) => ""
     :drawing(_) if entry.is_combination() => " into {name}"
     :drawing(drawing) => {
       pieces = List.filled_by(drawing.piece_sizes.size, piece => name + letters(Size(piece)))

@@ -76,6 +76,8 @@ fn parse_tablets(words: [Text]) -> List<TabletName> {
   tablets
 }
 
+const name_rule = "a stand's name is a capital letter, and then any letters and digits"
+
 fn parse_survey(take tablets: List<TabletName>, rows: [Line]) -> Estate {
   width = rows[0].words.size - 1
   var stand_at = List<SurveyName>()
@@ -88,8 +90,7 @@ fn parse_survey(take tablets: List<TabletName>, rows: [Line]) -> Estate {
     }
 
     for word in row.words[1..] {
-      reason = "a stand's name is a capital letter, and then any letters and digits"
-      stand_at.push(SurveyName.of(word) else fail BadLine { number: row.number, reason })
+      stand_at.push(SurveyName.of(word) else fail BadLine { number: row.number, reason: name_rule })
     }
   }
 
@@ -138,11 +139,13 @@ fn parse_edit(grid: Grid, words: [Text]) -> Edit {
     ["split", stand, _, ..] =>
       :split(parse_choice(grid, stand), words[2..].map(word => parse_area(grid, word)))
     ["combine", _, _, ..] => :combine(words[1..].map(word => parse_choice(grid, word)))
+    ["name", stand, name] =>
+      :name(parse_choice(grid, stand), SurveyName.of(name) else fail unreadable(name_rule))
     ["strike", record] => :correct(:strike, record)
     ["restore", record] => :correct(:restore, record)
     else => fail unreadable(
       "expected split STAND CELLS..., combine STAND STAND..., plant STAND, thin STAND,"
-        + " strike RECORD or restore RECORD"
+        + " name STAND NAME, strike RECORD or restore RECORD"
     )
   }
 }

@@ -19,6 +19,8 @@ test "each kind of line" {
   expect step("ann: thin @a1 b2:a2 b1") == :make(0, :treat(:thinning, :at(0), marked, none))
   expect step("bo: strike ann1") == :make(1, :correct(:strike, "ann1"))
   expect step("bo: crash during restore cy12") == :crash(1, :correct(:restore, "cy12"))
+  expect step("ann: name ann1b Oakwood") == :make(0, :name(:named("ann1b"), "Oakwood"))
+  expect step("bo: crash during name @c2 Top7") == :crash(1, :name(:at(5), "Top7"))
   expect step("cy: crash") == :crash(2, none)
   expect step("\r\n\tcy:\tshow\r\n") == :show(2)
   expect step("faults crash 5% loss 99") == :faults(Faults { loss: 99, crash: 5 })
@@ -87,6 +89,13 @@ test "a mistake in a step" {
     ("ann: plant A on 2026-04-12 a1", "a date ends the line"),
     ("ann: plant A 2026-04-12", "\"2026-04-12\" isn't a cell"),
     ("ann: split A a1 on 2026-04-12", "\"on\" isn't a cell"),
+    ("ann: name A", "expected split STAND"),
+    ("ann: name A Oak Wood", "expected split STAND"),
+    ("ann: name A oakwood", "a stand's name is"),
+    ("ann: name A 7Oaks", "a stand's name is"),
+    ("ann: name A Oak@a1", "a stand's name is"),
+    ("ann: name A Chêne", "a stand's name is"),
+    ("ann: name @d1 Oak", "\"d1\" isn't a cell"),
     ("ann: strike", "expected split STAND"),
     ("ann: restore ann1 ann2", "expected split STAND"),
     ("ann: ledger 26", "a ledger's period is"),
