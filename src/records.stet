@@ -29,6 +29,19 @@ pub fn ancestry(estate: Estate, atlas: Atlas, cells: [Cell]) -> List<Share<Ances
     })
 }
 
+// For each stand, every naming of any of its cells, as a position in the history, the newest first.
+pub fn namings_by_stand(atlas: Atlas) -> List<List<Share<Size>>> {
+  var shares = List.filled(atlas.stands.cells.size, List<Share<Size>>())
+  for at, entry in reverse atlas.layers.history {
+    :naming(naming) = entry.act else continue
+    var counts = Map<Int, Size>()
+    for cell in naming.cells { counts.get_or_insert(atlas.stands.owner[cell], 0) += 1 }
+    for stand, count in counts { shares[stand].push(Share { of: at, cells: count }) }
+  }
+
+  shares
+}
+
 spec fn was_done_on(entry: Entry, cell: Cell) -> Bool {
   entry.act.as_work() is some(work) and work.cells.has(cell)
 }

@@ -7,7 +7,7 @@ import ./ledger { Ledger }
 import ./log { Entry }
 import ./names { shape_name }
 import ./picture { legend, picture }
-import ./records { Areas, Ground, ancestry }
+import ./records { Areas, Ground, Share, ancestry, namings_by_stand }
 
 // What an entry did, as in "ann split A".
 pub fn describe(estate: Estate, entry: Entry) -> Text {
@@ -40,13 +40,16 @@ pub fn confirmation(estate: Estate, entry: Entry) -> Text {
   "{name}: {describe(estate, entry)}{outcome}"
 }
 
-// The map, then each stand's treated area, work and ancestry, and then what couldn't be combined.
+// The map, then each stand's treated area and past, and then what couldn't be combined.
 pub fn report(estate: Estate, atlas: Atlas) -> Text {
   ground = Ground.of(atlas.layers.history, estate.grid().size())
+  namings = namings_by_stand(atlas)
   var text = "{picture(atlas.stands, ground)}{legend}\n"
   for stand, cells in atlas.stands.cells {
     text.add("\n{stand_line(atlas, stand, ground.areas(cells))}\n")
-    for line in past(estate, atlas, ground, cells).lines() { text.add("   {line}\n") }
+    for line in past(estate, atlas, ground, namings[stand], cells).lines() {
+      text.add("   {line}\n")
+    }
   }
 
   notes = refusal_notes(estate, atlas)
@@ -82,8 +85,14 @@ fn figures(areas: Areas) -> Text {
   "{summary} ({areas.planted.with_commas()} planted, {areas.thinned.with_commas()} thinned)"
 }
 
-// A table with a row for each job and each ancestor, and how many of these cells it covered.
-fn past(estate: Estate, atlas: Atlas, ground: Ground, cells: [Cell]) -> Text {
+// A table with a row for each job, naming and ancestor, and how many of these cells it covered.
+fn past(
+  estate: Estate,
+  atlas: Atlas,
+  ground: Ground,
+  namings: [Share<Size>],
+  cells: [Cell],
+) -> Text {
   var rows = List<List<Text>>()
   for job in ground.jobs(cells) {
     entry = ground.history[job.of]
@@ -92,6 +101,16 @@ fn past(estate: Estate, atlas: Atlas, ground: Ground, cells: [Cell]) -> Text {
       estate.entry_name(entry),
       fraction(job.cells, cells.size),
       describe(estate, entry) + strike_note(estate, ground, job.of),
+    ])
+  }
+
+  for naming in namings {
+    entry = atlas.layers.history[naming.of]
+    rows.push([
+      "name",
+      estate.entry_name(entry),
+      fraction(naming.cells, cells.size),
+      describe(estate, entry),
     ])
   }
 

@@ -61,6 +61,33 @@ test "a combination that happened isn't blamed for one beside it that didn't" {
     == ["The combination bo1 couldn't join stands 1, 2 across the boundary of ann1."]
 }
 
+test "a naming has a row under each stand that has some of its cells, between work and ancestors" {
+  var crew = Crew(Frozen.of(estate_of(["ann", "bo"], "AAAB")), 1)
+  _ = crew.make(0, :name(:named("A"), "Oak"))
+  _ = crew.make(0, :name(:named("B"), "Elm"))
+  _ = crew.make(1, :split(:named("A"), marks([0])))
+  _ = crew.make(1, :combine([:named("bo1b"), :named("B")]))
+  _ = crew.make(1, planting("bo2"))
+  _ = crew.sync([0, 1])
+
+  atlas = crew.atlas(0)
+  expect report(crew.estate, atlas).lines()[6..] == [
+    "1. bo1a: 1 cell, 0 treated",
+    "   name  ann1  1 of 1  ann named A Oak",
+    "   from  bo1a  1 of 1  bo split A",
+    "   from  A     1 of 1  surveyed",
+    "",
+    "2. bo2: 3 cells, 3 treated (3 planted, 0 thinned)",
+    "   work  bo3   3 of 3  bo planted bo2",
+    "   name  ann2  1 of 3  ann named B Elm",
+    "   name  ann1  2 of 3  ann named A Oak",
+    "   from  bo2   3 of 3  bo combined bo1b, B",
+    "   from  bo1b  2 of 3  bo split A",
+    "   from  A     2 of 3  surveyed",
+    "   from  B     1 of 3  surveyed",
+  ]
+}
+
 // The seasons' maps are too small for these two.
 test "pieces after the 26th get names of their own, which the confirmation gives" {
   var crew = Crew(Frozen.of(estate_of(["ann"], "A".repeat(28))), 1)
