@@ -5,6 +5,7 @@ import ./layers { Layers }
 import ./log { Log, same_entries_same_log }
 import ./merge { Refusal, keeps_boundaries, merge }
 import ./names { Name, name_stands }
+import ./namings { give_names }
 import ./patches { Patches }
 
 pub type Atlas {
@@ -31,7 +32,9 @@ pub fn Atlas.of(estate: Estate, log: Log) -> Atlas {
 
   layers = Layers.of(log.history(), estate.grid().size())
   merged = merge(estate.survey, layers)
-  names = name_stands(estate.survey, layers, merged.stands).map(name => name.spell(estate, layers))
+  var unspelled = name_stands(estate.survey, layers, merged.stands)
+  give_names(estate, layers, merged.stands, edit unspelled)
+  names = unspelled.map(name => name.spell(estate, layers))
   Atlas { layers, stands: merged.stands, names, refusals: merged.refusals }
 }
 

@@ -25,6 +25,7 @@ pub type Mistake =
   | unknown_record(Text)
   | already_struck(Text)
   | not_struck(Text)
+  | name_taken(Text)
 
 pub table Mistake.message(self) -> Text {
   :unknown_stand(name)  => "there's no stand called {name} on this tablet"
@@ -35,6 +36,7 @@ pub table Mistake.message(self) -> Text {
   :unknown_record(name) => "there's no record of work called {name} on this tablet"
   :already_struck(name) => "{name} is already struck on this tablet"
   :not_struck(name)     => "{name} isn't struck on this tablet"
+  :name_taken(name)     => "another stand is already called {name} on this tablet"
 }
 
 pub fn act_for(estate: Estate, atlas: Atlas, change: Edit) -> Act {
@@ -152,6 +154,7 @@ fn record_to_correct(
 }
 
 fn naming_of(atlas: Atlas, stand: Int, name: Str) -> Naming {
+  if atlas.names[stand] != name and atlas.names.has(name) { fail Mistake.name_taken(name) }
   Naming { name, stand: atlas.names[stand], cells: atlas.stands.cells[stand] }
 }
 

@@ -150,6 +150,16 @@ test "a restored record can be struck again, but only once" with scenarios {
   })
 }
 
+test "a stand can't be given the name of another" with scenarios {
+  with_tool(() => {
+    expect run_command("", input: opening + "ann: name A Oak\nann: name B Oak\n") == CommandResult {
+      exit_code: 1,
+      stdout: "ann1: ann named A Oak\n",
+      stderr: "stands: line 4: another stand is already called Oak on this tablet\n",
+    }
+  })
+}
+
 test "a split can't be struck" with scenarios {
   with_tool(() => {
     expect run_command("", input: "tablets ann\nrow A A B\nann: split A a1\nann: strike ann1\n")

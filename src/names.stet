@@ -2,7 +2,7 @@
 import ./estate { Estate }
 import ./grid { Cell, letters }
 import ./layers { Layers, Shape }
-import ./log { Drawing }
+import ./log { Drawing, Naming }
 import ./patches { Patches }
 
 pub type Name =
@@ -10,6 +10,8 @@ pub type Name =
   | drawn(Shape)                         // ann1a
   | overlap(List<Shape>)                 // ann1a+bo1b
   | made_from(List<Shape>, first: Cell)  // ann1b+cy1@e1
+  | given(naming: Size)                  // Oakwood, by a position in the history
+  | namesake(naming: Size, first: Cell)  // Oakwood@e1, where another stand had the same name
 
 // Whether this name fits a stand with these cells. Without an @, it fits no other ground, and which
 // ground that is depends only on the survey and on the entries that it names.
@@ -19,6 +21,9 @@ pub spec fn Name.fits(self, survey: Patches, layers: Layers, cells: [Cell]) -> B
     :drawn(shape) => not sizes_are_true(layers) or is_common_ground(layers, [shape], cells)
     :overlap(shapes) => is_common_ground(layers, shapes, cells)
     :made_from(_, first) => cells.first() == first
+    :given(at) | :namesake(at, _) => at < layers.history.size
+      and layers.history[at].act is :naming(naming)
+      and naming.cells == cells
   }
 }
 
@@ -45,7 +50,14 @@ pub fn Name.spell(self, estate: Estate, layers: Layers) -> Text {
     :overlap(shapes) => joined_names(estate, layers, shapes)
     :made_from(shapes, first) =>
       "{joined_names(estate, layers, shapes)}@{estate.grid().cell_name(first)}"
+    :given(at) => naming_at(layers, at).name
+    :namesake(at, first) => "{naming_at(layers, at).name}@{estate.grid().cell_name(first)}"
   }
+}
+
+pub fn naming_at(layers: Layers, at: Size) -> read Naming {
+  :naming(naming) = layers.history[at].act else panic("only a naming gives a name")
+  naming
 }
 
 // The combination ann1 draws the shape ann1, and the split ann2 draws ann2a, ann2b and so on.
@@ -147,7 +159,7 @@ fn covers(layers: Layers, shape: Shape, cell: Cell) -> Bool {
   layers.history[shape.entry].piece_at(cell) == shape.piece
 }
 
-fn is_exactly(layers: Layers, shape: Shape, cells: [Cell]) -> Bool {
+pub fn is_exactly(layers: Layers, shape: Shape, cells: [Cell]) -> Bool {
   proved require cells.all_distinct(cell => cell)
   claim if result and sizes_are_true(layers) { is_common_ground(layers, [shape], cells) }
 

@@ -1,0 +1,91 @@
+import random
+import ./crew { Crew }
+import ./edits { Mistake }
+import ./play { perform }
+import ./script { parse }
+
+// The names on ann's map after these steps, which are separated by semicolons.
+fn names_after(steps: Str) -> Text {
+  script = parse("tablets ann bo cy\nrow A A B C\nrow A A B C\n" + steps.replace(";", "\n"))
+  var crew = Crew(Frozen.of(script.estate), 1), rng = random.new(1)
+  for (_, step) in script.steps {
+    perform(edit crew, step, edit rng, _ => {})
+  }
+
+  crew.atlas(0).names.join(" ")
+}
+
+test "a stand goes by the last name that it was given" {
+  expect names_after("ann: name A Oak") == "Oak B C"
+  expect names_after("ann: name A Oak; ann: name Oak Elm") == "Elm B C"
+  expect names_after("ann: name A Oak; ann: name Oak Oak") == "Oak B C"
+  expect names_after("ann: name A Oak; ann: name Oak A") == "A B C"
+  expect names_after("ann: name A Oak; bo: name A Elm; sync") == "Elm B C"
+  expect names_after("ann: name A Oak; ann: plant A") fails Mistake.unknown_stand("A")
+}
+
+test "neither a part of the ground nor more than all of it has its name" {
+  expect names_after("ann: name A Oak; ann: split Oak a1") == "ann2a ann2b B C"
+  expect names_after("ann: name A Oak; ann: combine Oak B") == "ann2 C"
+}
+
+test "ground of the same size, with the same first cell, doesn't have the name" {
+  expect names_after(
+    "ann: split A a1:a2; ann: name ann1a Oak; ann: combine Oak ann1b; ann: split ann3 a1:b1"
+  ) == "ann4a B C ann4b"
+}
+
+test "a naming only ends when someone who had seen it draws the same ground" {
+  redraw = "bo: combine @a1 B; bo: split bo1 c1:c2"
+  expect names_after("ann: name A Oak; sync; {redraw}; sync") == "bo2a bo2b C"
+  expect names_after("ann: name A Oak; {redraw}; sync") == "Oak bo2b C"
+
+  // Bo never saw cy's naming, which is earlier in the history than ann's.
+  expect names_after("cy: name A Elm; ann: plant C; ann: name A Oak; sync ann bo; {redraw}; sync")
+    == "Elm bo2b C"
+}
+
+test "ground that comes back without being drawn afresh still has its name" {
+  expect names_after(
+    "ann: name B Oak; ann: combine Oak C; bo: combine B C; bo: split bo1 c1:c2; sync"
+  ) == "A Oak bo2b"
+}
+
+test "the same ground is recognized, in whatever order it was put together" {
+  expect names_after(
+    "ann: combine C B A; ann: name ann1 Oak; bo: combine A B; cy: combine C B; sync"
+  ) == "Oak"
+}
+
+test "a name that another stand has is refused" {
+  expect names_after("ann: name A B") fails Mistake.name_taken("B")
+  expect names_after("ann: name A Oak; ann: name B Oak") fails Mistake.name_taken("Oak")
+  expect names_after("bo: name A Oak; sync; ann: crash during name B Oak") fails Mistake.name_taken(
+    "Oak"
+  )
+}
+
+test "a name that no stand has now can be given again" {
+  expect names_after("ann: split A a1; ann: name ann1b A") == "ann1a A B C"
+  expect names_after("ann: name A Oak; ann: split Oak a1; ann: name ann2a Oak") == "Oak ann2b B C"
+  expect names_after("ann: name A Oak; ann: name B A; ann: name Oak B") == "B A C"
+}
+
+test "of stands that were given one name apart, all but the last add their first cells" {
+  apart = "ann: name A Oak; bo: name C Oak; cy: name B Oak; sync"
+  expect names_after(apart) == "Oak@a1 Oak Oak@d1"
+  expect names_after("{apart}; ann: name Oak@d1 Elm") == "Oak@a1 Oak Elm"
+}
+
+test "a name that was given twice is no trouble if only one stand ends up with it" {
+  expect names_after("ann: name A Oak; bo: name B Oak; bo: name Oak Elm; sync") == "Oak Elm C"
+  expect names_after("ann: name A Oak; bo: name B Oak; cy: split B c1; sync") == "Oak cy1a C cy1b"
+}
+
+// Ann has no B left, and uses its name. But bo and cy each draw one side of B, so it comes back.
+const b_comes_back = "ann: combine B C; ann: name A B; bo: combine A B C; bo: split bo1 a1:b2;"
+  + " cy: combine A B C; cy: split cy1 d1:d2; sync"
+
+test "a surveyed stand that comes back keeps its name" {
+  expect names_after(b_comes_back) == "B@a1 B cy2b"
+}
