@@ -20,10 +20,17 @@ pub fn give_names(estate: Estate, layers: Layers, stands: Patches, edit names: L
     }
   }
 
+  freed_by = edits_by_old_name(layers)
   for stand, at in last {
     name = naming_at(layers, at).name
-    if taken.has(name) {
-      names[stand] = :namesake(at, stands.cells[stand][0])
+    cells = stands.cells[stand]
+
+    // An edit leaves the other stands on its map alone, so it doesn't pass the name that it frees
+    // to a namesake. Otherwise the next edit that used that name would land on other ground.
+    was_namesake = freed_by.get(name) is some(edits)
+      and edits.any(freed => saw_as_it_is(layers, layers.history[freed], at, cells))
+    if taken.has(name) or was_namesake {
+      names[stand] = :namesake(at, cells[0])
     } else {
       names[stand] = :given(at)
       taken.add(name)
@@ -56,4 +63,20 @@ fn is_redrawn(layers: Layers, naming: Entry, cells: [Cell]) -> Bool {
   layers.over[cells[0]].any(
     shape => layers.history[shape.entry].saw(naming) and is_exactly(layers, shape, cells)
   )
+}
+
+// For each name, the positions in the history of the edits that took it from a stand.
+fn edits_by_old_name(layers: Layers) -> Map<Text, List<Size>> {
+  var edits = Map<Text, List<Size>>()
+  for at, entry in layers.history {
+    for name in entry.act.old_names() { edits.get_or_insert(name, []).push(at) }
+  }
+
+  edits
+}
+
+// Whether the entry's author had seen the naming, and every drawing over these cells.
+fn saw_as_it_is(layers: Layers, entry: Entry, naming: Size, cells: [Cell]) -> Bool {
+  entry.saw(layers.history[naming])
+    and cells.all(cell => layers.top[cell].all(shape => entry.saw(layers.history[shape.entry])))
 }

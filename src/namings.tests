@@ -89,3 +89,25 @@ const b_comes_back = "ann: combine B C; ann: name A B; bo: combine A B C; bo: sp
 test "a surveyed stand that comes back keeps its name" {
   expect names_after(b_comes_back) == "B@a1 B cy2b"
 }
+
+test "an edit that frees a name doesn't pass it to another stand" {
+  both = "ann: name A Oak; bo: name B Oak; sync"
+  expect names_after("{both}; ann: name Oak Elm") == "Oak@a1 Elm C"
+  expect names_after("{both}; ann: split Oak c1") == "Oak@a1 ann2a C ann2b"
+  expect names_after("{both}; bo: combine C Oak; sync") == "Oak@a1 bo2"
+  expect names_after("{both}; ann: name Oak Elm; ann: plant Oak") fails Mistake.unknown_stand("Oak")
+  expect names_after("{b_comes_back}; ann: name B Elm") == "B@a1 Elm cy2b"
+}
+
+test "a namesake can be given its name again, once that's free" {
+  both = "ann: name A Oak; bo: name B Oak; sync"
+  expect names_after("{both}; ann: name Oak@a1 Oak") fails Mistake.name_taken("Oak")
+  expect names_after("{both}; ann: name Oak Elm; ann: name Oak@a1 Oak") == "Oak Elm C"
+}
+
+test "a name that was used while its ground wasn't a stand comes back with the ground" {
+  expect names_after(
+    "bo: split A a1; sync bo cy; ann: name A Oak; sync ann bo; ann: name B Oak; ann: name Oak Elm;"
+      + " cy: combine bo1a bo1b; sync"
+  ) == "Oak Elm C"
+}
