@@ -5,7 +5,7 @@ import ./grid { Rectangle }
 import ./log { Correction, Treatment }
 
 // `seen` has positions in the season's list of deeds. Work has one shape, and draws nothing. A
-// strike or a restore has none.
+// strike, a restore or a naming has none.
 pub data Deed {
   author: Int,
   name: Text,
@@ -15,7 +15,12 @@ pub data Deed {
   work: Treatment?,
   date: Text?,
   corrects: (Correction, Text)?,
+  gives: Label?,
+  namesakes: List<Label>,  // stands on the forester's map that share a name which this frees
 }
+
+// A given name, and the ground that it's for.
+pub data Label { name: Text, cells: Set<Int> }
 
 // One shape that a deed drew.
 pub data Outline { deed: Int, name: Text, cells: Set<Int> }
@@ -75,20 +80,27 @@ pub fn Model.deed(self, author: Int, take seen: Set<Int>, view: View, change: Ed
   names = choices.map(choice => chosen_name(view, choice))
   ground = Set.of(@cells().filter(cell => names.has(view[cell])))
   date: Text? = if change is :treat(_, _, _, some(day)) { "{day}" } else { none }
+  ending = if change is :name(_, name) { " {name}" } else { date.map(day => " on {day}") else "" }
+  freed = if change is :treat(_, _, _, _) | :correct(_, _) { [] } else { names }
   Deed {
     author,
     name: "{@crew[author]}{@deeds.count(deed => deed.author == author) + 1}",
-    summary: "{@crew[author]} {verb} {names.join(", ")}" + (date.map(day => " on {day}") else ""),
+    summary: "{@crew[author]} {verb} {names.join(", ")}{ending}",
     seen,
     shapes: match change {
       :split(_, marked) => @pieces(ground, marked)
       :treat(_, _, marked, _) if not marked.is_empty() => [@marked_in(ground, marked)]
-      :correct(_, _) => []
+      :correct(_, _) | :name(_, _) => []
       else => [ground]
     },
     work: if change is :treat(treatment, _, _, _) { treatment } else { none },
     date,
     corrects: if change is :correct(how, record) { (how, record) } else { none },
+    gives: if change is :name(_, name) { Label { name, cells: ground } } else { none },
+    namesakes: Set.of(view)
+      .keys()
+      .filter(name => name.contains("@") and freed.has(name.cut('@').0))
+      .map(name => Label { name: name.cut('@').0, cells: stand_called(view, name) }),
   }
 }
 
@@ -221,11 +233,14 @@ pub fn Model.check_stands(self, known: Set<Int>, view: View) {
   }
 }
 
-// The forester gets the shapes that they drew, and every other stand keeps its ground and its name.
+// The forester gets the shapes that they drew or the name that they gave, and every other stand
+// keeps its ground and its name.
 pub fn check_own_edit(deed: Deed, before: View, after: View) {
   for cell, name in after {
     if deed.covers(cell) {
       expect deed.shapes.has(stand_called(after, name))
+    } else if deed.gives is some(label) and label.cells.has(cell) {
+      expect name == label.name and stand_called(after, name) == label.cells
     } else {
       expect name == before[cell]
     }

@@ -1,15 +1,70 @@
 // What the seasons' model expects of names. README.md has a table of them.
-import ./model { Model, Outline, View, letter, stand_called }
+import ./model { Label, Model, Outline, View, letter, stand_called, stands_in }
 
 pub fn check_names(model: Model, known: Set<Int>, view: View) {
   outlines = model.outlines(known)
   for name in Set.of(view) {
     stand = stand_called(view, name)
+    if given_name(model, known, view, stand) is some(given) {
+      expect name == given
+      continue
+    }
+
     expect name == name_for(model, known, outlines, stand)
 
     // Deeds never change, so this name has the same ground on every tablet, and always will.
     if not name.contains("@") { expect ground_called(model, outlines, name) == stand }
   }
+}
+
+// The last naming of just this ground, unless someone who had seen it has drawn that afresh.
+fn last_naming(model: Model, known: Set<Int>, stand: Set<Int>) -> Int? {
+  redrawings =
+    known.filter(at => model.deeds[at].work is none and model.deeds[at].shapes.has(stand))
+  model.history(known)
+    .filter(at => model.deeds[at].gives is some(label) and label.cells == stand)
+    .filter(naming => not redrawings.any(at => model.deeds[at].seen.has(naming)))
+    .last()
+}
+
+fn label_of(model: Model, naming: Int) -> Label {
+  model.deeds[naming].gives else panic("a naming gives a name")
+}
+
+// Someone who saw the stand as a namesake, with all the drawings over it, freed its name.
+fn stays_a_namesake(model: Model, known: Set<Int>, naming: Int) -> Bool {
+  label = label_of(model, naming)
+  drawings = model.outlines(known).filter(outline => outline.cells.has_any(label.cells))
+  known.any(at => {
+    deed = model.deeds[at]
+    deed.namesakes.has(label)
+      and deed.seen.has(naming)
+      and drawings.all(outline => deed.seen.has(outline.deed))
+  })
+}
+
+fn given_name(model: Model, known: Set<Int>, view: View, stand: Set<Int>) -> Text? {
+  naming = try last_naming(model, known, stand)
+  name = label_of(model, naming).name
+  newer = model.history(known).split_where(at => at == naming)[1]
+  has_rival = stands_in(view).any(other => {
+    rival = last_naming(model, known, other)
+      else return name_for(model, known, model.outlines(known), other) == name
+    newer.has(rival)
+      and label_of(model, rival).name == name
+      and not stays_a_namesake(model, known, rival)
+  })
+
+  if has_rival or stays_a_namesake(model, known, naming) {
+    at_first_cell(model, name, stand)
+  } else {
+    name
+  }
+}
+
+fn at_first_cell(model: Model, name: Str, stand: Set<Int>) -> Text {
+  first = stand.keys()[0]
+  "{name}@{letter(first % model.width)}{first / model.width + 1}"
 }
 
 // Reads a name as a forester would, without looking at the map.
@@ -36,7 +91,7 @@ fn name_for(model: Model, known: Set<Int>, outlines: [Outline], stand: Set<Int>)
   pieces = sources.filter(outline => not model.deeds[outline.deed].is_combination())
   if common_ground(pieces) == stand { return joined(pieces) }
   if common_ground(sources) == stand { return joined(sources) }
-  "{joined(sources)}@{letter(first % model.width)}{first / model.width + 1}"
+  at_first_cell(model, joined(sources), stand)
 }
 
 fn joined(outlines: [Outline]) -> Text { outlines.map(outline => outline.name).join("+") }

@@ -96,7 +96,7 @@ fn areas(work: [Deed], stand: Set<Int>) -> Text {
     + if treated == 0 { "" } else { " ({planted.size} planted, {thinned.size} thinned)" }
 }
 
-// The jobs and then the shapes, the newest first, and then the survey.
+// The jobs, the namings and then the shapes, the newest first, and then the survey.
 fn past(model: Model, known: Set<Int>, outlines: [Outline], stand: Set<Int>) -> List<Text> {
   var rows = List<(Text, Set<Int>, Text)>()
   newest_first = model.history(known).reversed()
@@ -107,6 +107,11 @@ fn past(model: Model, known: Set<Int>, outlines: [Outline], stand: Set<Int>) -> 
       ending = if strikes.is_empty() { "" } else { " (struck by {strikes.join(", ")})" }
       rows.push(("work {deed.name}", deed.shapes[0], deed.summary + ending))
     }
+  }
+
+  for at in newest_first {
+    deed = model.deeds[at]
+    if deed.gives is some(label) { rows.push(("name {deed.name}", label.cells, deed.summary)) }
   }
 
   for at in newest_first {

@@ -3,7 +3,8 @@
 import random
 import time { Date }
 import ./crew { Crew, Faults }
-import ./edits { Edit }
+import ./edits { Edit, Mistake }
+import ./estate { SurveyName }
 import ./grid { Rectangle }
 import ./improvise { random_edit }
 import ./log { Treatment }
@@ -59,6 +60,7 @@ fn check_records(model: Model, known: Set<Int>, edit crew: Crew, id: Size) {
 
 fn view_of(edit crew: Crew, id: Size) -> View {
   atlas = crew.atlas(id)
+  expect Set.of(atlas.names).size == atlas.names.size
   atlas.stands.owner.map(stand => atlas.names[stand])
 }
 
@@ -105,7 +107,26 @@ fn random_correction(model: Model, known: Set<Int>, edit rng: random.Rng) -> Edi
   :correct(if model.strikes_of(known, record).is_empty() { :strike } else { :restore }, record.name)
 }
 
-fn play_season(survey: Str, seed: Int, steps: Int, keeps_records: Bool = false) {
+// There are few of these, and some are in the surveys, so that stands often get the same one.
+const given_names: List<SurveyName> = ["Oak", "Elm", "A", "B"]
+
+// Gives none if the tablet refuses the name, which it does just when another stand has it.
+fn random_naming(edit crew: Crew, id: Size, view: View, edit rng: random.Rng) -> Edit? {
+  cell = Size(rng.below(view.size))
+  name = given_names[rng.below(given_names.size)]
+  if view[cell] == name or not view.has(name) { return :name(:at(cell), name) }
+
+  expect crew.make(id, :name(:at(cell), name)) fails Mistake.name_taken(name)
+  none
+}
+
+fn play_season(
+  survey: Str,
+  seed: Int,
+  steps: Int,
+  keeps_records: Bool = false,
+  gives_names: Bool = false,
+) {
   var crew = Crew(Frozen.of(estate_of(["ann", "bo", "cy", "dee"], survey)), seed)
   crew.faults = Faults { loss: 30, delay: 40, repeat: 20, crash: 15 }
   var model = Model {
@@ -129,7 +150,9 @@ fn play_season(survey: Str, seed: Int, steps: Int, keeps_records: Bool = false) 
     } else {
       before = view_of(edit crew, id)
       seen = model.known(held[id])
-      change = if keeps_records and rng.chance(0.8) {
+      change = if gives_names and rng.chance(0.6) {
+        random_naming(edit crew, id, before, edit rng) else random_record(before, edit rng)
+      } else if keeps_records and rng.chance(0.8) {
         correction = if rng.chance(0.6) { random_correction(model, seen, edit rng) } else { none }
         correction else random_record(before, edit rng)
       } else {
@@ -198,4 +221,14 @@ test "the rules hold all through a long season" {
 test "the rules hold through a season of record-keeping" {
   set_time_limit(120s)
   play_season(each("A", "AABBCC", "AABB AABB CCCD CEED"), each(0..20), 70, keeps_records: true)
+}
+
+test "the rules hold through a season of naming" {
+  set_time_limit(120s)
+  play_season(
+    each("A", "ABC", "AABBCC", "AB CD", "AABB AABB CCCD CEED"),
+    each(0..20),
+    70,
+    gives_names: true,
+  )
 }
