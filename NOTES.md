@@ -71,8 +71,8 @@
   the others add their first cells, as in `Oakwood@a1`. They all do if a surveyed stand that has no
   given name is on the map under that name.
 - `Oakwood@a1` keeps its `@` when someone who sees it splits, combines or renames Oakwood, since an
-  edit leaves other stands alone. It can then be named Oakwood again. A drawing over its ground that
-  they hadn't seen also ends that.
+  edit leaves other stands alone. It becomes Oakwood if it's named so again, or when a sync next
+  brings together edits that were made apart.
 - A name without `@` that's made of entries' names always means the same ground. One with `@` can
   mean other ground on a tablet that holds other entries, and so can any name that has been given.
 - A refused edit stops the script. A line that can't be read stops it before anything is played.

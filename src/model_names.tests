@@ -31,16 +31,18 @@ fn label_of(model: Model, naming: Int) -> Label {
   model.deeds[naming].gives else panic("a naming gives a name")
 }
 
-// Someone who saw the stand as a namesake, with all the drawings over it, freed its name.
+// Someone who saw the stand as a namesake freed its name, and neither that deed nor any since was
+// made without seeing another.
 fn stays_a_namesake(model: Model, known: Set<Int>, naming: Int) -> Bool {
-  label = label_of(model, naming)
-  drawings = model.outlines(known).filter(outline => outline.cells.has_any(label.cells))
-  known.any(at => {
+  var earlier = Set<Int>(), stays = false
+  for at in model.history(known) {
     deed = model.deeds[at]
-    deed.namesakes.has(label)
-      and deed.seen.has(naming)
-      and drawings.all(outline => deed.seen.has(outline.deed))
-  })
+    frees_it = deed.seen.has(naming) and deed.namesakes.has(label_of(model, naming))
+    stays = deed.seen == earlier and (stays or frees_it)
+    earlier.add(at)
+  }
+
+  stays
 }
 
 fn given_name(model: Model, known: Set<Int>, view: View, stand: Set<Int>) -> Text? {

@@ -20,17 +20,11 @@ pub fn give_names(estate: Estate, layers: Layers, stands: Patches, edit names: L
     }
   }
 
-  freed_by = edits_by_old_name(layers)
+  freed = just_freed(layers.history)
   for stand, at in last {
     name = naming_at(layers, at).name
-    cells = stands.cells[stand]
-
-    // An edit leaves the other stands on its map alone, so it doesn't pass the name that it frees
-    // to a namesake. Otherwise the next edit that used that name would land on other ground.
-    was_namesake = freed_by.get(name) is some(edits)
-      and edits.any(freed => saw_as_it_is(layers, layers.history[freed], at, cells))
-    if taken.has(name) or was_namesake {
-      names[stand] = :namesake(at, cells[0])
+    if taken.has(name) or (freed.get(name) is some(freed_at) and at < freed_at) {
+      names[stand] = :namesake(at, stands.cells[stand][0])
     } else {
       names[stand] = :given(at)
       taken.add(name)
@@ -65,18 +59,18 @@ fn is_redrawn(layers: Layers, naming: Entry, cells: [Cell]) -> Bool {
   )
 }
 
-// For each name, the positions in the history of the edits that took it from a stand.
-fn edits_by_old_name(layers: Layers) -> Map<Text, List<Size>> {
-  var edits = Map<Text, List<Size>>()
-  for at, entry in layers.history {
-    for name in entry.act.old_names() { edits.get_or_insert(name, []).push(at) }
+// The names that the latest edits took from stands, each with the position of the last to do so.
+//
+// An edit leaves the other stands on its map alone, so it can't pass such a name to a namesake.
+// That only binds edits that were made on the whole history before them. Once a sync has brought
+// together edits that were made apart, the map is one that nobody had, and names are given out
+// afresh.
+fn just_freed(history: [Frozen<Entry>]) -> Map<Text, Size> {
+  var freed = Map<Text, Size>()
+  for at, entry in reverse history {
+    if entry.seen.sum() < at { break }
+    for name in entry.act.old_names() { _ = freed.get_or_insert(name, at) }
   }
 
-  edits
-}
-
-// Whether the entry's author had seen the naming, and every drawing over these cells.
-fn saw_as_it_is(layers: Layers, entry: Entry, naming: Size, cells: [Cell]) -> Bool {
-  entry.saw(layers.history[naming])
-    and cells.all(cell => layers.top[cell].all(shape => entry.saw(layers.history[shape.entry])))
+  freed
 }

@@ -99,6 +99,13 @@ test "an edit that frees a name doesn't pass it to another stand" {
   expect names_after("{b_comes_back}; ann: name B Elm") == "B@a1 Elm cy2b"
 }
 
+test "a namesake gets the freed name when a sync brings together edits that were made apart" {
+  freed = "ann: name A Oak; bo: name B Oak; sync; ann: name Oak Elm"
+  expect names_after("{freed}; ann: split C d1; sync; bo: plant Elm; sync")
+    == "Oak@a1 Elm ann3a ann3b"
+  expect names_after("{freed}; bo: plant C; sync") == "Oak Elm C"
+}
+
 test "a namesake can be given its name again, once that's free" {
   both = "ann: name A Oak; bo: name B Oak; sync"
   expect names_after("{both}; ann: name Oak@a1 Oak") fails Mistake.name_taken("Oak")

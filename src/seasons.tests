@@ -232,3 +232,8 @@ test "the rules hold through a season of naming" {
     gives_names: true,
   )
 }
+
+// A drawing beside some named ground makes it a stand again, after its name was used elsewhere.
+test "the rules hold when named ground comes back without being drawn over" {
+  play_season("AABB AABB CCCD CEED", 1193, 70, gives_names: true)
+}
