@@ -170,3 +170,40 @@ test "a split can't be struck" with scenarios {
       }
   })
 }
+
+test "a stand that's named again no longer answers to its old name" with scenarios {
+  script = """
+    tablets ann bo
+    row Ridge Ridge Ridge Creek
+    row Ridge Ridge Ridge Creek
+    ann: name Ridge Oakwood
+    ann: name Oakwood Elms
+    ann: plant Elms
+    ann: thin Oakwood
+    """
+  with_tool(() => {
+    expect run_command("", input: script) == CommandResult {
+      exit_code: 1,
+      stdout: "ann1: ann named Ridge Oakwood\n"
+        + "ann2: ann named Oakwood Elms\n"
+        + "ann3: ann planted Elms (6 cells)\n",
+      stderr: "stands: line 7: there's no stand called Oakwood on this tablet\n",
+    }
+  })
+}
+
+test "a script that gives a name without a capital isn't started" with scenarios {
+  script = """
+    tablets ann bo
+    row Ridge Ridge Ridge Creek
+    row Ridge Ridge Ridge Creek
+    ann: plant Ridge
+    ann: name Ridge oakwood
+    """
+  with_tool(() => {
+    expect run_command("", input: script) == CommandResult {
+      exit_code: 1,
+      stderr: "stands: line 5: a stand's name is a capital letter, and then any letters and digits\n",
+    }
+  })
+}

@@ -86,6 +86,19 @@ test "a naming is a numbered edit, which is saved and synced, but isn't a record
   }
 }
 
+test "a naming that a crash interrupts happens wholly or not at all" {
+  fates = List.filled_by(20, seed => {
+    lines = played("bo: crash during name B Oak\nbo: plant @d1", seed)
+    lines.join(" / ")
+  })
+
+  expect Set.of(fates) == Set.of([
+    "bo crashes while saving, and the edit is lost / bo1: bo planted B (1 cell)",
+    "bo crashes while saving, and the edit survives as bo1: bo named B Oak"
+      + " / bo2: bo planted Oak (1 cell)",
+  ])
+}
+
 test "each fault that a script names is set, and lasts until the next such line" {
   script = parse(opening + "faults loss 1 delay 2 repeat 3 crash 4\nfaults delay 5")
   var crew = Crew(Frozen.of(script.estate), 1), rng = random.new(1)
