@@ -5,7 +5,7 @@ import ./layers { Layers }
 import ./log { Log, same_entries_same_log }
 import ./merge { Refusal, keeps_boundaries, merge }
 import ./names { Name, name_stands }
-import ./namings { give_names }
+import ./namings { give_names, given_names_differ, is_last_naming }
 import ./patches { Patches }
 
 pub type Atlas {
@@ -28,6 +28,17 @@ pub fn Atlas.of(estate: Estate, log: Log) -> Atlas {
       name.fits(estate.survey, result.layers, cells)
         and result.names[stand] == name.spell(estate, result.layers)
     }
+  }
+
+  // It's from the last naming that counts for the stand, if there is one, and no other stand has
+  // it.
+  claim any unspelled: List<Name> {
+    unspelled.size == result.names.size
+      and given_names_differ(estate, result.layers, unspelled)
+      and every stand, name in unspelled {
+        is_last_naming(result.layers.history, result.stands.cells[stand], name.naming())
+          and result.names[stand] == name.spell(estate, result.layers)
+      }
   }
 
   layers = Layers.of(log.history(), estate.grid().size())

@@ -74,6 +74,15 @@ pub fn act_for(estate: Estate, atlas: Atlas, change: Edit) -> Act {
     }
   }
 
+  // A name is given to just the cells that the chosen stand has now, unless another stand has it.
+  claim if succeeds and change is :name(choice, name) {
+    result is :naming(naming) and naming.name == name and any stand, cells in atlas.stands.cells {
+      stand_meant_by(atlas, choice) == stand
+        and naming.cells == cells
+        and (atlas.names[stand] == name or not atlas.names.has(name))
+    }
+  }
+
   claim if succeeds and result is :drawing(drawing) { drawing.has_true_sizes() }
 
   match change {

@@ -21,6 +21,18 @@ pub spec fn may_share_a_stand(history: [Frozen<Entry>], a: Cell, b: Cell) -> Boo
   }
 }
 
+// A naming neither draws a boundary nor lifts one.
+pub proof fn namings_change_no_boundary(history: History, other: History, a: Cell, b: Cell) {
+  require only_adds_namings(history, other) and only_adds_namings(other, history)
+  claim may_share_a_stand(history, a, b) == may_share_a_stand(other, a, b)
+}
+
+spec fn only_adds_namings(history: History, other: History) -> Bool {
+  every entry in history {
+    entry.act is :naming(_) or any same in other { identical(same, entry) }
+  }
+}
+
 // One piece of one drawing. `entry` is a position in the history.
 pub data Shape { entry: Size, piece: Size }
 

@@ -70,10 +70,15 @@ pub fn Ledger.of(atlas: Atlas, period: Period?) -> Ledger {
   }
 }
 
-// No split or combination changes how many of some cells were treated. "In all" is that count for
-// every cell of the grid, so none changes it either.
-pub proof fn drawings_change_no_area(a: History, b: History, cells: [Cell], period: Period?) {
-  require only_adds_drawings(a, b) and only_adds_drawings(b, a)
+// No split, combination or naming changes how many of some cells were treated. "In all" is that
+// count for every cell of the grid, so none changes it either.
+pub proof fn drawings_and_namings_change_no_area(
+  a: History,
+  b: History,
+  cells: [Cell],
+  period: Period?,
+) {
+  require adds_no_records(a, b) and adds_no_records(b, a)
   claim every areas: Areas {
     are_areas_of(areas, a, cells, period) == are_areas_of(areas, b, cells, period)
   }
@@ -86,9 +91,9 @@ pub proof fn drawings_change_no_area(a: History, b: History, cells: [Cell], peri
   }
 }
 
-spec fn only_adds_drawings(history: History, other: History) -> Bool {
+spec fn adds_no_records(history: History, other: History) -> Bool {
   every entry in history {
-    entry.act is :drawing(_) or any same in other { identical(same, entry) }
+    entry.act is :drawing(_) | :naming(_) or any same in other { identical(same, entry) }
   }
 }
 

@@ -2,7 +2,7 @@
 import ./estate { Estate }
 import ./grid { Cell, letters }
 import ./layers { Layers, Shape }
-import ./log { Drawing, Naming }
+import ./log { Drawing, Entry, Naming }
 import ./patches { Patches }
 
 pub type Name =
@@ -25,6 +25,11 @@ pub spec fn Name.fits(self, survey: Patches, layers: Layers, cells: [Cell]) -> B
       and layers.history[at].act is :naming(naming)
       and naming.cells == cells
   }
+}
+
+// The position in the history of the naming that this name comes from.
+pub spec fn Name.naming(self) -> Size? {
+  if self is :given(at) | :namesake(at, _) { at } else { none }
 }
 
 spec fn is_common_ground(layers: Layers, shapes: [Shape], cells: [Cell]) -> Bool {
@@ -73,6 +78,7 @@ fn joined_names(estate: Estate, layers: Layers, shapes: [Shape]) -> Text {
 pub fn name_stands(survey: Patches, layers: Layers, stands: Patches) -> List<Name> {
   claim result.size == stands.cells.size
   claim every stand, name in result { name.fits(survey, layers, stands.cells[stand]) }
+  claim every name in result { name.naming() is none }
 
   var piece_cells: PieceCells = Map(), divided: Divided = Set(), names = List<Name>()
   for cells in stands.cells {
@@ -109,7 +115,7 @@ fn stand_name(
 ) -> Name {
   proved require cells.all_distinct(cell => cell) and is_cache_of(layers, piece_cells)
   claim is_cache_of(layers, piece_cells)
-  claim result.fits(survey, layers, cells)
+  claim result.fits(survey, layers, cells) and result.naming() is none
 
   if layers.over[cells[0]].first_where(shape => is_exactly(layers, shape, cells)) is some(shape) {
     return :drawn(shape)
@@ -159,8 +165,16 @@ fn covers(layers: Layers, shape: Shape, cell: Cell) -> Bool {
   layers.history[shape.entry].piece_at(cell) == shape.piece
 }
 
+// The piece has all of these cells, and is no larger.
+pub spec fn is_piece(entry: Entry, piece: Size, cells: [Cell]) -> Bool {
+  entry.act is :drawing(drawing)
+    and drawing.piece_sizes.get(piece) == cells.size
+    and every cell in cells { entry.piece_at(cell) == piece }
+}
+
 pub fn is_exactly(layers: Layers, shape: Shape, cells: [Cell]) -> Bool {
   proved require cells.all_distinct(cell => cell)
+  claim result == is_piece(layers.history[shape.entry], shape.piece, cells)
   claim if result and sizes_are_true(layers) { is_common_ground(layers, [shape], cells) }
 
   drawing = drawing_of(layers, shape)

@@ -4,17 +4,79 @@ import ./estate { Estate }
 import ./grid { Cell }
 import ./layers { Layers }
 import ./log { Entry }
-import ./names { Name, is_exactly, naming_at }
+import ./names { Name, is_exactly, is_piece, naming_at }
 import ./patches { Patches }
+
+spec fn was_redrawn(history: [Frozen<Entry>], naming: Entry, cells: [Cell]) -> Bool {
+  any later in history {
+    later.saw(naming) and later.piece_at(cells[0]) is some(piece) and is_piece(later, piece, cells)
+  }
+}
+
+// The entry names just these cells, and still counts.
+pub spec fn counts_for(history: [Frozen<Entry>], entry: Entry, cells: [Cell]) -> Bool {
+  entry.act is :naming(naming)
+    and naming.cells == cells
+    and cells.size > 0
+    and not was_redrawn(history, entry, cells)
+}
+
+// `last` is the position of the last naming that counts for these cells, or none if none does.
+pub spec fn is_last_naming(history: [Frozen<Entry>], cells: [Cell], last: Size?) -> Bool {
+  (if last is some(at) {
+    at < history.size and counts_for(history, history[at], cells)
+  })
+    and every other, entry in history {
+      if counts_for(history, entry, cells) { last is some(at) and other <= at }
+    }
+}
+
+// How the name is written, if it's one word that begins with a capital.
+spec fn word_of(estate: Estate, layers: Layers, name: Name) -> Str? {
+  match name {
+    :surveyed(stand) => estate.survey_names.get(stand)
+    :given(at) if layers.history.get(at) is some(entry) and entry.act is :naming(naming) =>
+      naming.name
+    else => none
+  }
+}
+
+// No stand has a given name that another has too, whether by a naming or from the survey.
+pub spec fn given_names_differ(estate: Estate, layers: Layers, names: [Name]) -> Bool {
+  every a, name in names {
+    every b, other in names {
+      if a != b and name is :given(_) {
+        word_of(estate, layers, name) != word_of(estate, layers, other)
+      }
+    }
+  }
+}
 
 // Puts given names in place of those that the survey and the drawings gave the stands.
 pub fn give_names(estate: Estate, layers: Layers, stands: Patches, edit names: List<Name>) {
+  proved require names.size == stands.cells.size and every name in names { name.naming() is none }
+
+  // A stand goes by the last naming that counts for its cells, and otherwise keeps the name it had.
+  claim names.size == stands.cells.size
+  claim every stand, name in names {
+    is_last_naming(layers.history, stands.cells[stand], name.naming())
+      and if name.naming() is none { name == (old names)[stand] }
+  }
+
+  claim given_names_differ(estate, layers, names)
+
   last = last_namings(layers, stands)
   if last.is_empty() { return }
 
   // A surveyed stand that nobody has named has no other name to go by, so it comes first.
   var taken = Set<Text>()
   for stand, name in names {
+    invariant every done, its_name in names[..stand] {
+      if its_name is :surveyed(surveyed) and not last.has(done) {
+        estate.survey_names.get(surveyed) is some(word) and taken.has(word)
+      }
+    }
+
     if name is :surveyed(surveyed) and not last.has(stand) {
       taken.add(estate.survey_names[surveyed])
     }
@@ -22,6 +84,26 @@ pub fn give_names(estate: Estate, layers: Layers, stands: Patches, edit names: L
 
   freed = just_freed(layers.history)
   for stand, at in last {
+    invariant every other, name in names {
+      if last.has(other) and not _rest.has(other) {
+        name.naming() == last.get(other)
+      } else {
+        name == (old names)[other]
+      }
+    }
+
+    invariant every other, name in names {
+      if not _rest.has(other) and word_of(estate, layers, name) is some(word) { taken.has(word) }
+    }
+
+    invariant every a, name in names {
+      every b, other in names {
+        if a != b and name is :given(_) and not _rest.has(b) {
+          word_of(estate, layers, name) != word_of(estate, layers, other)
+        }
+      }
+    }
+
     name = naming_at(layers, at).name
     if taken.has(name) or (freed.get(name) is some(freed_at) and at < freed_at) {
       names[stand] = :namesake(at, stands.cells[stand][0])
@@ -35,8 +117,27 @@ pub fn give_names(estate: Estate, layers: Layers, stands: Patches, edit names: L
 // For each stand that has one, the last naming of exactly its cells that still counts. These are
 // positions in the history, the newest first.
 fn last_namings(layers: Layers, stands: Patches) -> Map<Int, Size> {
+  claim every stand, _ in result { 0 <= stand < stands.cells.size }
+  claim every stand, cells in stands.cells {
+    is_last_naming(layers.history, cells, result.get(stand))
+  }
+
   var last = Map<Int, Size>()
   for at, entry in reverse layers.history {
+    invariant every stand, found in last {
+      0 <= stand < stands.cells.size
+        and at <= found < layers.history.size
+        and counts_for(layers.history, layers.history[found], stands.cells[stand])
+    }
+
+    invariant every stand, cells in stands.cells {
+      every done in at..layers.history.size {
+        if counts_for(layers.history, layers.history[done], cells) {
+          last.get(stand) is some(found) and done <= found
+        }
+      }
+    }
+
     :naming(naming) = entry.act else continue
     stand = stands.owner[naming.cells[0]]
     cells = stands.cells[stand]
@@ -53,6 +154,7 @@ fn last_namings(layers: Layers, stands: Patches) -> Map<Int, Size> {
 // Whether someone who had seen the naming has drawn just these cells as one shape.
 fn is_redrawn(layers: Layers, naming: Entry, cells: [Cell]) -> Bool {
   proved require cells.all_distinct(cell => cell)
+  claim result == was_redrawn(layers.history, naming, cells)
 
   layers.over[cells[0]].any(
     shape => layers.history[shape.entry].saw(naming) and is_exactly(layers, shape, cells)
