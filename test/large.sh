@@ -104,6 +104,31 @@ END
 (ulimit -t 10; "$PROGRAM" script > out)
 grep -q 'ann planted S0x0 (struck by ann6002)$' out
 
+# Two foresters give one name to the halves of a million cells, after naming each five times.
+{
+  echo 'tablets ann bo'
+  survey 1000 1000
+  echo 'ann: split S0x0 a1:all500'
+  echo 'sync'
+  for round in $(seq 5); do printf 'ann: name @a1 Top%s\nbo: name @a501 Foot%s\n' $round $round; done
+  printf 'ann: name Top5 Oak\nbo: name Foot5 Oak\n'
+} > script
+check 1000000
+[ "$(grep '^[0-9]*\. ' ann | cut -d: -f1 | tr '\n' ' ')" = '1. Oak@a1 2. Oak ' ]
+[ "$(grep -c '^   name .* 500,000 of 500,000 ' ann)" = 12 ]
+
+# Each of 1,600 stands is given a name. This takes a few seconds, so long as no stand goes through
+# every naming.
+{
+  echo 'tablets ann bo'
+  survey 40 1
+  for y in $(seq 0 39); do
+    for x in $(seq 0 39); do echo "ann: name S${y}x$x Wood${y}x$x"; done
+  done
+} > script
+(ulimit -t 30; check 1600)
+[ "$(grep -c '^[0-9]*\. Wood' ann)" = 1600 ]
+
 # A long season.
 {
   echo 'tablets ann bo cy dee eve'
