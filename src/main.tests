@@ -160,6 +160,27 @@ test "a stand can't be given the name of another" with scenarios {
   })
 }
 
+test "a name that two stands have can't be asked for bare, or given again" with scenarios {
+  clash = "tablets ann bo\n"
+    + "row Ridge Ridge Creek Marsh\n".repeat(2)
+    + "ann: name Ridge Oak\nbo: name Creek Oak\nsync\n"
+  stdout = "ann1: ann named Ridge Oak\nbo1: bo named Creek Oak\n"
+    + "sync ann, bo: agreed after 2 ticks (8 sent, 0 lost, 0 repeated, 0 crashes)\n"
+  with_tool(() => {
+    expect run_command("", input: clash + "ann: plant Oak\n") == CommandResult {
+      exit_code: 1,
+      stdout,
+      stderr: "stands: line 7: several stands are called Oak on this tablet: Oak@a1, Oak@c1\n",
+    }
+
+    expect run_command("", input: clash + "bo: name @c1 Oak\n") == CommandResult {
+      exit_code: 1,
+      stdout,
+      stderr: "stands: line 7: another stand is already called Oak on this tablet\n",
+    }
+  })
+}
+
 test "a split can't be struck" with scenarios {
   with_tool(() => {
     expect run_command("", input: "tablets ann\nrow A A B\nann: split A a1\nann: strike ann1\n")

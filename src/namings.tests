@@ -118,3 +118,9 @@ test "a name that was used while its ground wasn't a stand comes back with the g
       + " cy: combine bo1a bo1b; sync"
   ) == "Oak Elm C"
 }
+
+test "settling a clash gives the name back, whatever else the sync brings" {
+  settled = "ann: name A Oak; bo: name B Oak; sync; bo: name @c1 Elm"
+  expect names_after("{settled}; sync; ann: plant Oak") == "Oak Elm C"
+  expect names_after("{settled}; cy: thin C; sync; ann: plant Oak") == "Oak Elm C"
+}

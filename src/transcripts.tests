@@ -492,3 +492,135 @@ test "a name stays with its ground when the same split is made without seeing it
 
     """
 }
+
+test "stands that were given one name are shown and chosen with their first cells" {
+  script = """
+    tablets ann bo
+    row Ridge Ridge Creek Marsh
+    row Ridge Ridge Creek Marsh
+    ann: name Ridge Oak
+    bo: name Creek Oak
+    bo: plant Oak on 2026-04-02
+    sync
+    ann: plant Oak@a1 on 2026-04-12
+    ann: thin Oak@c1 c2
+    ann: show
+    ann: ledger 2026
+    """
+  expect printed(script) == """
+    ann1: ann named Ridge Oak
+    bo1: bo named Creek Oak
+    bo2: bo planted Oak on 2026-04-02 (2 cells)
+    sync ann, bo: agreed after 2 ticks (8 sent, 0 lost, 0 repeated, 0 crashes)
+    ann2: ann planted Oak@a1 on 2026-04-12 (4 cells)
+    ann3: ann thinned Oak@c1 (1 cell)
+
+    The map on ann's tablet, from 5 entries
+
+        a   b   c   d
+      ┌───────┬───┬───┐
+    1 │1^   ^ │2^ │3. │
+      │       │   │   │
+    2 │ ^   ^ │ * │ . │
+      └───────┴───┴───┘
+    ^ planted   / thinned   * both   . untreated
+
+    1. Oak@a1: 4 cells, 4 treated (4 planted, 0 thinned)
+       work  ann2   4 of 4  ann planted Oak@a1 on 2026-04-12
+       name  ann1   4 of 4  ann named Ridge Oak
+       from  Ridge  4 of 4  surveyed
+
+    2. Oak@c1: 2 cells, 2 treated (2 planted, 1 thinned)
+       work  ann3   1 of 2  ann thinned Oak@c1
+       work  bo2    2 of 2  bo planted Oak on 2026-04-02
+       name  bo1    2 of 2  bo named Creek Oak
+       from  Creek  2 of 2  surveyed
+
+    3. Marsh: 2 cells, 0 treated
+       from  Marsh  2 of 2  surveyed
+
+
+    The ledger on ann's tablet, from 2026-01-01 to 2026-12-31
+    1. Oak@a1: 4 cells, 4 treated (4 planted, 0 thinned)
+    2. Oak@c1: 2 cells, 2 treated (2 planted, 0 thinned)
+    In all: 8 cells, 6 treated (6 planted, 0 thinned)
+       bo2: bo planted Oak on 2026-04-02 (2 cells)
+       ann2: ann planted Oak@a1 on 2026-04-12 (4 cells)
+    Left out for having no date: ann3
+
+
+    """
+}
+
+test "settling a clash gives the name back, on the editor's tablet too" {
+  script = """
+    tablets ann bo
+    row Ridge Ridge Creek Marsh
+    row Ridge Ridge Creek Marsh
+    ann: name Ridge Oak
+    bo: name Creek Oak
+    sync
+    bo: name Oak@c1 Elm
+    bo: thin Oak
+    sync
+    ann: plant Oak
+    ann: ledger
+    """
+  expect printed(script) == """
+    ann1: ann named Ridge Oak
+    bo1: bo named Creek Oak
+    sync ann, bo: agreed after 2 ticks (8 sent, 0 lost, 0 repeated, 0 crashes)
+    bo2: bo named Oak@c1 Elm
+    bo3: bo thinned Oak (4 cells)
+    sync ann, bo: agreed after 2 ticks (6 sent, 0 lost, 0 repeated, 0 crashes)
+    ann2: ann planted Oak (4 cells)
+
+    The ledger on ann's tablet, for all dates
+    1. Oak: 4 cells, 4 treated (4 planted, 4 thinned)
+    In all: 8 cells, 4 treated (4 planted, 4 thinned)
+       ann2: ann planted Oak (4 cells)
+       bo3: bo thinned Oak (4 cells)
+
+
+    """
+}
+
+test "a clash of three ends when only one of them is left" {
+  script = """
+    tablets ann bo cy
+    row Ridge Ridge Creek Marsh
+    row Ridge Ridge Creek Marsh
+    ann: name Ridge Oak
+    bo: name Creek Oak
+    cy: name Marsh Oak
+    sync
+    cy: name Oak@d1 Elm
+    cy: plant @a1
+    cy: thin @c1
+    cy: split Oak@a1 a1:a2
+    cy: plant Oak
+    cy: ledger
+    """
+  expect printed(script) == """
+    ann1: ann named Ridge Oak
+    bo1: bo named Creek Oak
+    cy1: cy named Marsh Oak
+    sync ann, bo, cy: agreed after 4 ticks (22 sent, 0 lost, 0 repeated, 0 crashes)
+    cy2: cy named Oak@d1 Elm
+    cy3: cy planted Oak@a1 (4 cells)
+    cy4: cy thinned Oak@c1 (2 cells)
+    cy5: cy split Oak@a1 into cy5a, cy5b
+    cy6: cy planted Oak (2 cells)
+
+    The ledger on cy's tablet, for all dates
+    1. cy5a: 2 cells, 2 treated (2 planted, 0 thinned)
+    2. cy5b: 2 cells, 2 treated (2 planted, 0 thinned)
+    3. Oak: 2 cells, 2 treated (2 planted, 2 thinned)
+    In all: 8 cells, 6 treated (6 planted, 2 thinned)
+       cy3: cy planted Oak@a1 (4 cells)
+       cy4: cy thinned Oak@c1 (2 cells)
+       cy6: cy planted Oak (2 cells)
+
+
+    """
+}
