@@ -5,7 +5,7 @@ import ./layers { Layers }
 import ./log { Log, same_entries_same_log }
 import ./merge { Refusal, keeps_boundaries, merge }
 import ./names { Name, name_stands }
-import ./namings { give_names, given_names_differ, is_last_naming }
+import ./namings { give_names, is_last_naming, marks_just_the_clashes }
 import ./patches { Patches }
 
 pub type Atlas {
@@ -30,11 +30,11 @@ pub fn Atlas.of(estate: Estate, log: Log) -> Atlas {
     }
   }
 
-  // It's from the last naming that counts for the stand, if there is one, and no other stand has
-  // it.
+  // It's from the last naming that counts for the stand, if there is one, and then has an @ just if
+  // another stand has it too.
   claim any unspelled: List<Name> {
     unspelled.size == result.names.size
-      and given_names_differ(estate, result.layers, unspelled)
+      and marks_just_the_clashes(estate, result.layers, unspelled)
       and every stand, name in unspelled {
         is_last_naming(result.layers.history, result.stands.cells[stand], name.naming())
           and result.names[stand] == name.spell(estate, result.layers)

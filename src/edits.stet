@@ -74,12 +74,13 @@ pub fn act_for(estate: Estate, atlas: Atlas, change: Edit) -> Act {
     }
   }
 
-  // A name is given to just the cells that the chosen stand has now, unless another stand has it.
+  // A name is given to just the cells that the chosen stand has now, unless another stand has it,
+  // with or without an @.
   claim if succeeds and change is :name(choice, name) {
     result is :naming(naming) and naming.name == name and any stand, cells in atlas.stands.cells {
       stand_meant_by(atlas, choice) == stand
         and naming.cells == cells
-        and (atlas.names[stand] == name or not atlas.names.has(name))
+        and every other, shown in atlas.names { other == stand or not has_name(shown, name) }
     }
   }
 
@@ -106,6 +107,8 @@ spec fn stand_meant_by(atlas: Atlas, choice: Choice) -> Int? {
     :at(cell) => atlas.stands.owner.get(cell)
   }
 }
+
+spec fn has_name(shown: Str, name: Str) -> Bool { shown.cut('@').0 == name }
 
 spec fn covers_just(drawing: Drawing, atlas: Atlas, choices: [Choice]) -> Bool {
   every cell: Cell {

@@ -16,7 +16,6 @@ pub data Deed {
   date: Text?,
   corrects: (Correction, Text)?,
   gives: Label?,
-  namesakes: List<Label>,  // stands on the forester's map that share a name which this frees
 }
 
 // A given name, and the ground that it's for.
@@ -54,6 +53,11 @@ pub fn stand_called(view: View, name: Str) -> Set<Int> {
   Set.of(List.filled_by(view.size, cell => cell).filter(cell => view[cell] == name))
 }
 
+// How the stands that have this name are shown, with or without an @.
+pub fn bearers_of(view: View, name: Str) -> List<Text> {
+  Set.of(view).keys().filter(shown => shown == name or shown.starts_with("{name}@"))
+}
+
 // The stands, in the order of their first cells.
 pub fn stands_in(view: View) -> List<Set<Int>> {
   Set.of(view).keys().map(name => stand_called(view, name))
@@ -81,7 +85,6 @@ pub fn Model.deed(self, author: Int, take seen: Set<Int>, view: View, change: Ed
   ground = Set.of(@cells().filter(cell => names.has(view[cell])))
   date: Text? = if change is :treat(_, _, _, some(day)) { "{day}" } else { none }
   ending = if change is :name(_, name) { " {name}" } else { date.map(day => " on {day}") else "" }
-  freed = if change is :treat(_, _, _, _) | :correct(_, _) { [] } else { names }
   Deed {
     author,
     name: "{@crew[author]}{@deeds.count(deed => deed.author == author) + 1}",
@@ -97,10 +100,6 @@ pub fn Model.deed(self, author: Int, take seen: Set<Int>, view: View, change: Ed
     date,
     corrects: if change is :correct(how, record) { (how, record) } else { none },
     gives: if change is :name(_, name) { Label { name, cells: ground } } else { none },
-    namesakes: Set.of(view)
-      .keys()
-      .filter(name => name.contains("@") and freed.has(name.cut('@').0))
-      .map(name => Label { name: name.cut('@').0, cells: stand_called(view, name) }),
   }
 }
 
@@ -234,15 +233,29 @@ pub fn Model.check_stands(self, known: Set<Int>, view: View) {
 }
 
 // The forester gets the shapes that they drew or the name that they gave, and every other stand
-// keeps its ground and its name.
+// keeps its ground and its name. But a given name loses its @ if the edit took its last rival.
 pub fn check_own_edit(deed: Deed, before: View, after: View) {
   for cell, name in after {
     if deed.covers(cell) {
       expect deed.shapes.has(stand_called(after, name))
     } else if deed.gives is some(label) and label.cells.has(cell) {
       expect name == label.name and stand_called(after, name) == label.cells
+    } else if is_last_bearer(deed, before, cell) {
+      expect name == before[cell].cut('@').0
+      expect stand_called(after, name) == stand_called(before, before[cell])
     } else {
       expect name == before[cell]
     }
   }
+}
+
+// The cell's stand had a given name or a survey name, and the deed has split, combined or renamed
+// every other stand that had it.
+fn is_last_bearer(deed: Deed, before: View, cell: Int) -> Bool {
+  before[cell][0] is 'A'..='Z' and bearers_of(before, before[cell].cut('@').0).all(shown => {
+    first = stand_called(before, shown).keys()[0]
+    shown == before[cell]
+      or deed.covers(first)
+      or (deed.gives is some(label) and label.cells.has(first))
+  })
 }

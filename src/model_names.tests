@@ -31,37 +31,17 @@ fn label_of(model: Model, naming: Int) -> Label {
   model.deeds[naming].gives else panic("a naming gives a name")
 }
 
-// Someone who saw the stand as a namesake freed its name, and neither that deed nor any since was
-// made without seeing another.
-fn stays_a_namesake(model: Model, known: Set<Int>, naming: Int) -> Bool {
-  var earlier = Set<Int>(), stays = false
-  for at in model.history(known) {
-    deed = model.deeds[at]
-    frees_it = deed.seen.has(naming) and deed.namesakes.has(label_of(model, naming))
-    stays = deed.seen == earlier and (stays or frees_it)
-    earlier.add(at)
-  }
-
-  stays
+// What the stand would be called if it were the only one with that name.
+fn bare_name(model: Model, known: Set<Int>, stand: Set<Int>) -> Text {
+  naming = last_naming(model, known, stand)
+    else return name_for(model, known, model.outlines(known), stand)
+  label_of(model, naming).name
 }
 
 fn given_name(model: Model, known: Set<Int>, view: View, stand: Set<Int>) -> Text? {
-  naming = try last_naming(model, known, stand)
-  name = label_of(model, naming).name
-  newer = model.history(known).split_where(at => at == naming)[1]
-  has_rival = stands_in(view).any(other => {
-    rival = last_naming(model, known, other)
-      else return name_for(model, known, model.outlines(known), other) == name
-    newer.has(rival)
-      and label_of(model, rival).name == name
-      and not stays_a_namesake(model, known, rival)
-  })
-
-  if has_rival or stays_a_namesake(model, known, naming) {
-    at_first_cell(model, name, stand)
-  } else {
-    name
-  }
+  name = label_of(model, try last_naming(model, known, stand)).name
+  bearers = stands_in(view).count(other => bare_name(model, known, other) == name)
+  if bearers > 1 { at_first_cell(model, name, stand) } else { name }
 }
 
 fn at_first_cell(model: Model, name: Str, stand: Set<Int>) -> Text {

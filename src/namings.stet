@@ -31,22 +31,22 @@ pub spec fn is_last_naming(history: [Frozen<Entry>], cells: [Cell], last: Size?)
     }
 }
 
-// How the name is written, if it's one word that begins with a capital.
+// The given name or survey name that a stand has, with or without an @.
 spec fn word_of(estate: Estate, layers: Layers, name: Name) -> Str? {
   match name {
     :surveyed(stand) => estate.survey_names.get(stand)
-    :given(at) if layers.history.get(at) is some(entry) and entry.act is :naming(naming) =>
-      naming.name
+    :given(at) | :namesake(at, _)
+      if layers.history.get(at) is some(entry) and entry.act is :naming(naming) => naming.name
     else => none
   }
 }
 
-// No stand has a given name that another has too, whether by a naming or from the survey.
-pub spec fn given_names_differ(estate: Estate, layers: Layers, names: [Name]) -> Bool {
+// A given name has an @ just while another stand has the name too, by a naming or from the survey.
+pub spec fn marks_just_the_clashes(estate: Estate, layers: Layers, names: [Name]) -> Bool {
   every a, name in names {
-    every b, other in names {
-      if a != b and name is :given(_) {
-        word_of(estate, layers, name) != word_of(estate, layers, other)
+    if name.naming() is not none {
+      (name is :namesake(_, _)) == any b, other in names {
+        a != b and word_of(estate, layers, name) == word_of(estate, layers, other)
       }
     }
   }
@@ -63,7 +63,7 @@ pub fn give_names(estate: Estate, layers: Layers, stands: Patches, edit names: L
       and if name.naming() is none { name == (old names)[stand] }
   }
 
-  claim given_names_differ(estate, layers, names)
+  claim marks_just_the_clashes(estate, layers, names)
 
   last = last_namings(layers, stands)
   if last.is_empty() { return }

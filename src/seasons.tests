@@ -8,13 +8,13 @@ import ./estate { SurveyName }
 import ./grid { Rectangle }
 import ./improvise { random_edit }
 import ./log { Treatment }
-import ./model { Model, View, check_own_edit }
+import ./model { Model, View, bearers_of, check_own_edit, stand_called }
 import ./model_borders { check_borders }
 import ./model_names { check_names }
 import ./model_report { check_ledger, check_report }
 import ./play { perform }
 import ./records { Ground, Period, ancestry }
-import ./sketches { estate_of }
+import ./sketches { estate_of, planting }
 
 // The history has the model's order, and each entry saw just what its author's tablet then held.
 fn check_history(model: Model, known: Set<Int>, crew: Crew, id: Size) {
@@ -114,10 +114,26 @@ const given_names: List<SurveyName> = ["Oak", "Elm", "A", "B"]
 fn random_naming(edit crew: Crew, id: Size, view: View, edit rng: random.Rng) -> Edit? {
   cell = Size(rng.below(view.size))
   name = given_names[rng.below(given_names.size)]
-  if view[cell] == name or not view.has(name) { return :name(:at(cell), name) }
+  if bearers_of(view, name).all(shown => shown == view[cell]) { return :name(:at(cell), name) }
 
   expect crew.make(id, :name(:at(cell), name)) fails Mistake.name_taken(name)
   none
+}
+
+// Work is never recorded on one of several stands that were given the name that's asked for.
+fn check_shared_names(model: Model, edit crew: Crew, id: Size, view: View) {
+  for name in given_names {
+    bearers = bearers_of(view, name)
+    if bearers.size < 2 { continue }
+
+    if bearers.has(name) {
+      expect stand_called(view, name) == model.surveyed(name)
+    } else {
+      var refusal = ""
+      _ = crew.make(id, planting(name)) catch mistake { refusal = mistake.message() }
+      expect refusal.ends_with(": {bearers.join(", ")}")
+    }
+  }
 }
 
 fn play_season(
@@ -195,6 +211,7 @@ fn play_season(
         model.check_stands(known, view)
         check_borders(model, known, view)
         check_names(model, known, view)
+        check_shared_names(model, edit crew, tablet, view)
         check_records(model, known, edit crew, tablet)
         check_report(model, known, view, report)
         check_ledgers(model, known, edit crew, tablet)
