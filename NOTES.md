@@ -2,9 +2,7 @@
 
 ## Open questions about the spec
 
-- What should happen when two stands are given one name? The ticket on naming doesn't say, and taken
-  at its word it would break rules 4 and 6. Those win, so for now a name that's in use on the tablet
-  is refused, and if a sync brings two together, one becomes `Oakwood@a1`. The details are below.
+None.
 
 ## Rules that must always hold
 
@@ -15,13 +13,15 @@
 4. Tablets that have synced show the same stands under the same names, and no two stands on a map
    share a name.
 5. Once my tablet has confirmed an edit, no crash or lost message loses it or makes it happen twice.
-6. My edit gives me just the shapes that I drew, and leaves the other stands on my map alone.
+6. My edit gives me just the shapes that I drew, and leaves the other stands on my map alone,
+   except that it can take the `@` off a given name.
 7. A strike stands until someone who had seen it restores the record, however tablets sync or crash.
 8. No strike, restore or redrawing erases a record or moves it off its cells.
 9. In a ledger, the stands' treated, planted and thinned figures add up to those "In all", which no
    split or combination changes.
 10. A stand only bears a given name that someone gave to exactly its cells.
 11. A naming draws no boundary, and changes no stand's cells or treated area.
+12. A given name has an `@` just while another stand on that map has the name too.
 
 ## Other rules that a user would notice
 
@@ -65,14 +65,13 @@
   changed.
 - A given name goes with the ground. A naming counts until someone who had seen it draws exactly its
   cells as one shape, and a stand goes by the last naming of exactly its cells that still counts.
-- A naming is refused if another stand on the forester's map has that name. Any other name is free,
-  even one from the survey or one that was given before.
-- If a sync leaves several stands with one given name, the last naming in the history keeps it, and
-  the others add their first cells, as in `Oakwood@a1`. They all do if a surveyed stand that has no
-  given name is on the map under that name.
-- `Oakwood@a1` keeps its `@` when someone who sees it splits, combines or renames Oakwood, since an
-  edit leaves other stands alone. It becomes Oakwood if it's named so again, or when a sync next
-  brings together edits that were made apart.
+- A naming is refused while another stand on the forester's map has that name, with or without `@`.
+  Any other name is free, even one from the survey or one that was given before.
+- While several stands have one given name, each adds its first cell, as in `Oak@a1`. An edit that
+  asks for plain `Oak` is refused, with a list of them in the map's order. Once the `@` has gone,
+  `Oak@a1` is an unknown stand.
+- A surveyed stand that has no given name keeps its survey name, even if another stand was given it.
+  The other has the `@`, and the bare name chooses the surveyed stand.
 - A name without `@` that's made of entries' names always means the same ground. One with `@` can
   mean other ground on a tablet that holds other entries, and so can any name that has been given.
 - A refused edit stops the script. A line that can't be read stops it before anything is played.

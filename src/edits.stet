@@ -18,6 +18,7 @@ pub type Edit =
 
 pub type Mistake =
   | unknown_stand(Text)
+  | shared_name(Text, bearers: List<Text>)
   | one_side_only(Text)
   | nothing_marked(Text)
   | too_few_stands
@@ -28,15 +29,16 @@ pub type Mistake =
   | name_taken(Text)
 
 pub table Mistake.message(self) -> Text {
-  :unknown_stand(name)  => "there's no stand called {name} on this tablet"
-  :one_side_only(name)  => "a split has to mark some of {name}, but not all of it"
-  :nothing_marked(name) => "none of those cells is in {name}"
-  :too_few_stands       => "a combination needs at least two different stands"
-  :not_adjoining        => "those stands wouldn't make one connected stand"
-  :unknown_record(name) => "there's no record of work called {name} on this tablet"
-  :already_struck(name) => "{name} is already struck on this tablet"
-  :not_struck(name)     => "{name} isn't struck on this tablet"
-  :name_taken(name)     => "another stand is already called {name} on this tablet"
+  :unknown_stand(name)        => "there's no stand called {name} on this tablet"
+  :shared_name(name, bearers) => "several stands are called {name} on this tablet: {bearers.join(", ")}"
+  :one_side_only(name)        => "a split has to mark some of {name}, but not all of it"
+  :nothing_marked(name)       => "none of those cells is in {name}"
+  :too_few_stands             => "a combination needs at least two different stands"
+  :not_adjoining              => "those stands wouldn't make one connected stand"
+  :unknown_record(name)       => "there's no record of work called {name} on this tablet"
+  :already_struck(name)       => "{name} is already struck on this tablet"
+  :not_struck(name)           => "{name} isn't struck on this tablet"
+  :name_taken(name)           => "another stand is already called {name} on this tablet"
 }
 
 pub fn act_for(estate: Estate, atlas: Atlas, change: Edit) -> Act {
@@ -139,9 +141,28 @@ fn find(atlas: Atlas, choice: Choice) -> Int {
   claim if succeeds { stand_meant_by(atlas, choice) == result }
 
   match choice {
-    :named(name) => atlas.names.find(name) else fail Mistake.unknown_stand(name)
+    :named(name) => atlas.names.find(name) else fail why_not_found(atlas, name)
     :at(cell) => atlas.stands.owner[cell]
   }
+}
+
+fn why_not_found(atlas: Atlas, name: Str) -> Mistake {
+  // A name such as ann1@e1 has its @ for another reason, and isn't a stand called ann1.
+  word = SurveyName.of(name) else return :unknown_stand(name)
+  bearers = bearers_of(atlas, word).map(stand => atlas.names[stand])
+  if bearers.is_empty() { :unknown_stand(name) } else { :shared_name(name, bearers) }
+}
+
+// The stands that have this name, with or without an @.
+fn bearers_of(atlas: Atlas, name: SurveyName) -> List<Int> {
+  claim every stand, shown in atlas.names { result.has(stand) == has_name(shown, name) }
+
+  var bearers = List<Int>()
+  for stand, shown in atlas.names {
+    if shown.cut('@').0 == name { bearers.push(stand) }
+  }
+
+  bearers
 }
 
 fn is_record_called(estate: Estate, entry: Entry, name: Str) -> Bool {
@@ -165,8 +186,8 @@ fn record_to_correct(
   history[at].id()
 }
 
-fn naming_of(atlas: Atlas, stand: Int, name: Str) -> Naming {
-  if atlas.names[stand] != name and atlas.names.has(name) { fail Mistake.name_taken(name) }
+fn naming_of(atlas: Atlas, stand: Int, name: SurveyName) -> Naming {
+  if bearers_of(atlas, name).any(other => other != stand) { fail Mistake.name_taken(name) }
   Naming { name, stand: atlas.names[stand], cells: atlas.stands.cells[stand] }
 }
 

@@ -65,15 +65,6 @@ pub fn Act.date(self) -> Date? {
   if self is :dated_work(_, date) { date } else { none }
 }
 
-// The names of the stands that this splits, combines or renames, as the forester saw them.
-pub fn Act.old_names(self) -> List<Text> {
-  match self {
-    :drawing(drawing) => drawing.replaces
-    :naming(naming) => [naming.stand]
-    :work(_) | :dated_work(_, _) | :correction(_, _) => []
-  }
-}
-
 pub spec fn Act.corrects(self, how: Correction, record: EntryId) -> Bool {
   self is :correction(its_way, its_record) and its_way == how and its_record == record
 }

@@ -11,7 +11,7 @@ pub type Name =
   | overlap(List<Shape>)                 // ann1a+bo1b
   | made_from(List<Shape>, first: Cell)  // ann1b+cy1@e1
   | given(naming: Size)                  // Oakwood, by a position in the history
-  | namesake(naming: Size, first: Cell)  // Oakwood@e1, where another stand had the same name
+  | namesake(naming: Size, first: Cell)  // Oakwood@e1, while another stand has the same name
 
 // Whether this name fits a stand with these cells. Without an @, it fits no other ground, and which
 // ground that is depends only on the survey and on the entries that it names.

@@ -68,54 +68,73 @@ pub fn give_names(estate: Estate, layers: Layers, stands: Patches, edit names: L
   last = last_namings(layers, stands)
   if last.is_empty() { return }
 
-  // A surveyed stand that nobody has named has no other name to go by, so it comes first.
-  var taken = Set<Text>()
-  for stand, name in names {
-    invariant every done, its_name in names[..stand] {
-      if its_name is :surveyed(surveyed) and not last.has(done) {
-        estate.survey_names.get(surveyed) is some(word) and taken.has(word)
-      }
-    }
-
-    if name is :surveyed(surveyed) and not last.has(stand) {
-      taken.add(estate.survey_names[surveyed])
-    }
-  }
-
-  freed = just_freed(layers.history)
   for stand, at in last {
     invariant every other, name in names {
-      if last.has(other) and not _rest.has(other) {
-        name.naming() == last.get(other)
+      if last.get(other) is some(naming) and not _rest.has(other) {
+        name == :given(naming)
       } else {
         name == (old names)[other]
       }
     }
 
-    invariant every other, name in names {
-      if not _rest.has(other) and word_of(estate, layers, name) is some(word) { taken.has(word) }
-    }
+    names[stand] = :given(at)
+  }
 
-    invariant every a, name in names {
-      every b, other in names {
-        if a != b and name is :given(_) and not _rest.has(b) {
-          word_of(estate, layers, name) != word_of(estate, layers, other)
-        }
-      }
-    }
+  mark_clashes(estate, layers, stands, edit names)
+}
 
-    name = naming_at(layers, at).name
-    if taken.has(name) or (freed.get(name) is some(freed_at) and at < freed_at) {
+// Adds its first cell to each given name that several stands have. A surveyed stand that nobody has
+// named has no other name to go by, so it keeps its own.
+fn mark_clashes(estate: Estate, layers: Layers, stands: Patches, edit names: List<Name>) {
+  proved require every name in names { name is not :namesake(_, _) }
+  claim names.size == (old names).size and marks_just_the_clashes(estate, layers, names)
+  claim every stand, name in old names {
+    names[stand] == name
+      or (name is :given(at) and names[stand] is :namesake(same, _) and same == at)
+  }
+
+  words: List<Text?> = names.map(name => if name is :surveyed(_) | :given(_) {
+    name.spell(estate, layers)
+  } else {
+    none
+  })
+
+  shared = repeated(words)
+  for stand, word in words {
+    if names[stand] is :given(at) and shared.has(word) {
       names[stand] = :namesake(at, stands.cells[stand][0])
-    } else {
-      names[stand] = :given(at)
-      taken.add(name)
     }
   }
 }
 
+fn repeated(words: [Text?]) -> Set<Text?> {
+  claim every a, word in words {
+    result.has(word) == any b, other in words { a != b and other == word }
+  }
+
+  var seen = Set<Text?>(), again = Set<Text?>()
+  for at, word in words {
+    invariant every each: Text? { seen.has(each) == words[..at].has(each) }
+    invariant every each in again {
+      any a in 0..at {
+        any b in 0..a { words[a] == each and words[b] == each }
+      }
+    }
+
+    invariant every a in 0..at {
+      every b in 0..a {
+        if words[a] == words[b] { again.has(words[a]) }
+      }
+    }
+
+    if seen.has(word) { again.add(word) } else { seen.add(word) }
+  }
+
+  again
+}
+
 // For each stand that has one, the last naming of exactly its cells that still counts. These are
-// positions in the history, the newest first.
+// positions in the history.
 fn last_namings(layers: Layers, stands: Patches) -> Map<Int, Size> {
   claim every stand, _ in result { 0 <= stand < stands.cells.size }
   claim every stand, cells in stands.cells {
@@ -159,20 +178,4 @@ fn is_redrawn(layers: Layers, naming: Entry, cells: [Cell]) -> Bool {
   layers.over[cells[0]].any(
     shape => layers.history[shape.entry].saw(naming) and is_exactly(layers, shape, cells)
   )
-}
-
-// The names that the latest edits took from stands, each with the position of the last to do so.
-//
-// An edit leaves the other stands on its map alone, so it can't pass such a name to a namesake.
-// That only binds edits that were made on the whole history before them. Once a sync has brought
-// together edits that were made apart, the map is one that nobody had, and names are given out
-// afresh.
-fn just_freed(history: [Frozen<Entry>]) -> Map<Text, Size> {
-  var freed = Map<Text, Size>()
-  for at, entry in reverse history {
-    if entry.seen.sum() < at { break }
-    for name in entry.act.old_names() { _ = freed.get_or_insert(name, at) }
-  }
-
-  freed
 }

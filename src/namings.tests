@@ -71,10 +71,30 @@ test "a name that no stand has now can be given again" {
   expect names_after("ann: name A Oak; ann: name B A; ann: name Oak B") == "B A C"
 }
 
-test "of stands that were given one name apart, all but the last add their first cells" {
+test "stands that were given one name apart all add their first cells" {
   apart = "ann: name A Oak; bo: name C Oak; cy: name B Oak; sync"
-  expect names_after(apart) == "Oak@a1 Oak Oak@d1"
-  expect names_after("{apart}; ann: name Oak@d1 Elm") == "Oak@a1 Oak Elm"
+  expect names_after(apart) == "Oak@a1 Oak@c1 Oak@d1"
+  expect names_after("{apart}; ann: name Oak@d1 Elm") == "Oak@a1 Oak@c1 Elm"
+}
+
+test "no edit can choose one of them by the bare name" {
+  edit_line = each(
+    "plant Oak",
+    "thin Oak a1",
+    "split Oak a1",
+    "combine @d1 Oak",
+    "name Oak Elm",
+    "crash during plant Oak",
+  )
+  expect names_after(
+    "ann: name A Oak; bo: name B Oak; cy: name C Oakwood; sync; ann: {edit_line}"
+  ) fails Mistake.shared_name("Oak", ["Oak@a1", "Oak@c1"])
+}
+
+test "a name that's made of entries' names is still unknown without its @" {
+  crossed = "ann: combine A B; bo: combine B C; sync"
+  expect names_after(crossed) == "ann1+bo1@a1"
+  expect names_after("{crossed}; ann: plant ann1+bo1") fails Mistake.unknown_stand("ann1+bo1")
 }
 
 test "a name that was given twice is no trouble if only one stand ends up with it" {
@@ -88,28 +108,33 @@ const b_comes_back = "ann: combine B C; ann: name A B; bo: combine A B C; bo: sp
 
 test "a surveyed stand that comes back keeps its name" {
   expect names_after(b_comes_back) == "B@a1 B cy2b"
+  expect names_after("{b_comes_back}; ann: combine B cy2b") == "B ann3"
+  expect names_after("{b_comes_back}; ann: name B B") fails Mistake.name_taken("B")
 }
 
-test "an edit that frees a name doesn't pass it to another stand" {
+test "the @ goes as soon as the last other stand is renamed, split or combined" {
   both = "ann: name A Oak; bo: name B Oak; sync"
-  expect names_after("{both}; ann: name Oak Elm") == "Oak@a1 Elm C"
-  expect names_after("{both}; ann: split Oak c1") == "Oak@a1 ann2a C ann2b"
-  expect names_after("{both}; bo: combine C Oak; sync") == "Oak@a1 bo2"
-  expect names_after("{both}; ann: name Oak Elm; ann: plant Oak") fails Mistake.unknown_stand("Oak")
-  expect names_after("{b_comes_back}; ann: name B Elm") == "B@a1 Elm cy2b"
+  expect names_after("{both}; ann: name Oak@c1 Elm") == "Oak Elm C"
+  expect names_after("{both}; ann: split Oak@c1 c1") == "Oak ann2a C ann2b"
+  expect names_after("{both}; bo: combine C Oak@c1; sync") == "Oak bo2"
+  expect names_after("{both}; ann: combine Oak@a1 Oak@c1") == "ann2 C"
+  expect names_after("{b_comes_back}; ann: name B Elm") == "B Elm cy2b"
+  expect names_after("{both}; ann: name Oak@c1 Elm; ann: plant Oak@a1") fails Mistake.unknown_stand(
+    "Oak@a1"
+  )
 }
 
-test "a namesake gets the freed name when a sync brings together edits that were made apart" {
-  freed = "ann: name A Oak; bo: name B Oak; sync; ann: name Oak Elm"
-  expect names_after("{freed}; ann: split C d1; sync; bo: plant Elm; sync")
-    == "Oak@a1 Elm ann3a ann3b"
+test "it stays away, whether later edits are made together or apart" {
+  freed = "ann: name A Oak; bo: name B Oak; sync; ann: name Oak@c1 Elm"
+  expect names_after("{freed}; ann: split C d1; sync; bo: plant Elm; sync") == "Oak Elm ann3a ann3b"
   expect names_after("{freed}; bo: plant C; sync") == "Oak Elm C"
 }
 
-test "a namesake can be given its name again, once that's free" {
+test "a name that stands share can't be given to any stand, until only one has it" {
   both = "ann: name A Oak; bo: name B Oak; sync"
-  expect names_after("{both}; ann: name Oak@a1 Oak") fails Mistake.name_taken("Oak")
-  expect names_after("{both}; ann: name Oak Elm; ann: name Oak@a1 Oak") == "Oak Elm C"
+  stand = each("Oak@a1", "Oak@c1", "C")
+  expect names_after("{both}; ann: name {stand} Oak") fails Mistake.name_taken("Oak")
+  expect names_after("{both}; ann: name Oak@c1 Elm; ann: name Oak Oak") == "Oak Elm C"
 }
 
 test "a name that was used while its ground wasn't a stand comes back with the ground" {

@@ -114,7 +114,7 @@ grep -q 'ann planted S0x0 (struck by ann6002)$' out
   printf 'ann: name Top5 Oak\nbo: name Foot5 Oak\n'
 } > script
 check 1000000
-[ "$(grep '^[0-9]*\. ' ann | cut -d: -f1 | tr '\n' ' ')" = '1. Oak@a1 2. Oak ' ]
+[ "$(grep '^[0-9]*\. ' ann | cut -d: -f1 | tr '\n' ' ')" = '1. Oak@a1 2. Oak@a501 ' ]
 [ "$(grep -c '^   name .* 500,000 of 500,000 ' ann)" = 12 ]
 
 # Each of 1,600 stands is given a name. This takes a few seconds, so long as no stand goes through
