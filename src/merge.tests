@@ -1,5 +1,7 @@
-import ./grid { Grid }
+import random
+import ./grid { Grid, Rectangle }
 import ./layers { History }
+import ./log { Log }
 import ./sketches { sketch }
 
 // The pictures have a digit for each cell, and a space after each row. Stands are numbered in the
@@ -75,4 +77,73 @@ test "if such combinations share several stands, both can fall short" {
     sketch(1, [1, 0], "000 ..0 .00 000"),
   ]
   expect merged("000 111 111 222", history) == "000 001 011 111"
+}
+
+// Compares every cell of one group with every cell of the other, and blames the first boundary that
+// it meets.
+fn plain_merge(survey: Patches, layers: Layers) -> (List<Int>, List<Refusal>) {
+  overlaps = intersect(survey, layers)
+  var group = copy overlaps.owner, members = copy overlaps.cells, refusals = List<Refusal>()
+  for seam in seams(overlaps, layers) {
+    (near, far) = (group[seam.near], group[seam.far])
+    if near == far { continue }
+
+    splits =
+      members[near].flat_map(a => members[far].filter_map(b => layers.boundary_between(a, b)))
+    if splits.first() is some(split) {
+      refusals.push(Refusal { near: seam.near, far: seam.far, split })
+    } else {
+      members[near] = members[near] + members[far]
+      for cell in members[far] { group[cell] = near }
+    }
+  }
+
+  (Patches.of(survey.grid, group).owner, refusals)
+}
+
+// Some rectangle, often the whole grid, as one shape or in stripes.
+fn random_picture(grid: Grid, edit rng: random.Rng) -> Text {
+  var corners: List<Cell> = [0, grid.size() - 1]
+  for edit corner in corners {
+    if rng.chance(0.5) { corner = Size(rng.below(grid.size())) }
+  }
+
+  ground = grid.cells_in(Rectangle { corner: corners[0], opposite: corners[1] })
+  stripe = rng.between(1, 3)
+  way = rng.below(5)
+  grid.cells()
+    .map(cell => match way {
+      _ if not ground.has(cell) => "."
+      0 => "{cell % grid.width / stripe}"
+      1 => "{cell / grid.width / stripe}"
+      else => "0"
+    })
+    .join("")
+}
+
+// Three foresters draw, and now and then one hears all that another knows.
+fn random_history(grid: Grid, edit rng: random.Rng) -> History {
+  var known = List.filled(3, List.filled(3, Size(0))), log = Log(3)
+  for _ in 0..rng.between(2, 20) {
+    author = Size(rng.below(3))
+    for other in 0..3 {
+      if rng.chance(0.6) {
+        known[author] = List.filled_by(3, at => max(known[author][at], known[other][at]))
+      }
+    }
+
+    log.add(sketch(author, known[author], random_picture(grid, edit rng)))
+    known[author][author] += 1
+  }
+
+  log.history()
+}
+
+test "the stands, and the splits that are blamed, are those of a merge that takes no short cuts" {
+  var rng = random.new(each(0..3000))
+  grid = Grid { width: 6, height: 5 }
+  survey = Patches.of(grid, grid.cells().map(cell => cell / 12))
+  layers = Layers.of(random_history(grid, edit rng), grid.size())
+  fast = merge(survey, layers)
+  expect (fast.stands.owner, fast.refusals) == plain_merge(survey, layers)
 }

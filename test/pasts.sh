@@ -86,4 +86,83 @@ check_halves strips 100 20 '1279339487 5527'
 check_halves strips 300 0 '1929819083 9927'
 check_halves cuts 40 10 '1370320213 8582'
 
+# The square at the top left, and the rest of the map, each get one of these pasts. Then foresters
+# make edits that compete, and ann plants twenty times.
+story() {
+  awk -v past="$1" -v side="$2" -v ending="$3" "$helpers"'
+    function column_cells(from, to,    x, cells) {
+      for (x = from; x < to; x++) cells = cells at(x, 0)
+      return cells
+    }
+
+    function row_cells(from, to, step,    y, cells) {
+      for (y = from; y < to; y += step) cells = cells at(0, y)
+      return cells
+    }
+
+    # Combines each cell of the square, or each of the others.
+    function combine_cells(inside,    x, y) {
+      printf "ann: combine"
+      for (y = 0; y < whole; y++) {
+        for (x = 0; x < whole; x++) if ((x < side && y < side) == inside) printf "%s", at(x, y)
+      }
+      print ""
+    }
+
+    BEGIN {
+      whole = side * 3 / 2
+      last = side - 1
+      half = side / 2
+      rest = at(whole - 1, whole - 1)
+      print "tablets ann bo cy"
+      survey(whole, whole, past == "strips" || past == "cuts" ? side : whole)
+
+      if (past == "cuts") {
+        cut_and_combine(side)
+      } else if (past == "crossed") {
+        cut_columns("ann", whole, whole)
+        cut_rows("bo", whole, whole)
+        print "sync"
+        combine_cells(1)
+        combine_cells(0)
+      } else {
+        # With leftovers, the strips go right across the map, and some of them make up the rest.
+        across = past == "leftovers" ? whole : side
+        cut_columns("ann", across, across)
+        print "ann: combine" column_cells(0, side)
+        cut_rows("ann", side, across)
+        print "ann: combine" row_cells(0, side, 1)
+        if (across > side) print "ann: combine" column_cells(side, whole) row_cells(side, whole, 1)
+      }
+
+      if (ending == "rows" || ending == "alternate") cut_rows("ann", side, side)
+      else print "ann: split @a1" box(0, 0, last, half - 1)
+      if (ending == "thirds") print "ann: split" at(0, last) box(0, half, half - 1, last)
+      print "sync"
+
+      if (ending == "halves" || ending == "recut") {
+        print "ann: combine @a1" at(0, last) "\nbo: combine" at(0, last) rest
+        if (ending == "recut") cut_columns("cy", side, half)
+      } else if (ending == "thirds") {
+        print "ann: combine @a1" at(0, last) "\nbo: combine @a1" at(last, last) rest
+      } else if (ending == "rows") {
+        print "ann: combine" row_cells(0, side, 1) "\nbo: combine" row_cells(1, side, 2) rest
+      } else {
+        print "ann: combine" row_cells(0, side, 2) rest "\nbo: combine" row_cells(1, side, 2) rest
+      }
+
+      print "sync"
+      for (i = 0; i < 20; i++) print "ann: plant @a1"
+      print "ann: ledger"
+    }'
+}
+
+for past in 'strips 200' 'leftovers 200' 'crossed 80' 'cuts 36'; do
+  for ending in halves recut thirds rows alternate; do
+    story $past $ending > script
+    plays_quickly "$past, then $ending" || continue
+    grep -q '^In all: ' out || { echo "$past, then $ending: no ledger"; failed=1; }
+  done
+done
+
 exit $failed
