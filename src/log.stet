@@ -83,6 +83,14 @@ pub fn Entry.saw(self, other: Entry) -> Bool {
   other.author < @seen.size and other.index() < @seen[other.author]
 }
 
+// Whether this entry saw the other, and all that the other saw. A tablet can't do one without the
+// other, but a proof about any list of entries has to be told so.
+pub fn Entry.saw_all_up_to(self, other: Entry) -> Bool {
+  @saw(other)
+    and other.seen.size == @seen.size
+    and every author, count in other.seen { count <= @seen[author] }
+}
+
 // The piece that this entry puts a cell in, if it's a drawing that covers the cell.
 pub fn Entry.piece_at(self, cell: Cell) -> Size? {
   :drawing(drawing) = @act else return none

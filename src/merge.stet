@@ -7,6 +7,7 @@
 import ./grid { Cell }
 import ./layers { Layers, Shape, may_share_a_stand, same_top_may_share }
 import ./patches { Patches }
+import ./settled { tell_enough, unsettled_pasts }
 
 // The border between two overlaps, given by the first two cells that face each other across it.
 data Seam { near: Cell, far: Cell, length: Size }
@@ -33,10 +34,13 @@ pub fn merge(survey: Patches, layers: Layers) -> Merged {
   // One large group can have thousands of seams, so no step of the loop goes through its cells.
   overlaps = intersect(survey, layers)
   var group = copy overlaps.owner, members = copy overlaps.cells, refusals = List<Refusal>()
-  var sampled = overlaps.cells.map(cells => samples(layers, cells))
-  for seam in seams(overlaps, layers) {
+  borders = seams(overlaps, layers)
+  contested = contested_cells(overlaps, borders)
+  pasts = unsettled_pasts(layers, contested)
+  var sampled = overlaps.cells.map(cells => samples(pasts, cells))
+  for seam in borders {
     invariant lists_members(group, members) and sampled.size == members.size
-    invariant every cell, id in group { has_sample_of(layers, sampled[id], cell) }
+    invariant every cell, id in group { has_sample_of(pasts, sampled[id], cell) }
     invariant keeps_boundaries(layers, group)
 
     near = group[seam.near]
@@ -54,7 +58,7 @@ pub fn merge(survey: Patches, layers: Layers) -> Merged {
       (near, far)
     }
 
-    sampled[larger] = samples(layers, sampled[near] + sampled[far])
+    sampled[larger] = samples(pasts, sampled[near] + sampled[far])
     join(edit group, edit members, larger, smaller)
   }
 
@@ -110,15 +114,22 @@ fn seams(overlaps: Patches, layers: Layers) -> List<Seam> {
   found.values().sorted_by(seam => (-seam.length, seam.near, seam.far))
 }
 
+// For each cell, whether its overlap has a seam.
+fn contested_cells(overlaps: Patches, borders: [Seam]) -> List<Bool> {
+  var has_seam = List.filled(overlaps.cells.size, false)
+  for seam in borders {
+    has_seam[overlaps.owner[seam.near]] = true
+    has_seam[overlaps.owner[seam.far]] = true
+  }
+
+  overlaps.owner.map(overlap => has_seam[overlap])
+}
+
 // Finds a split that keeps any of these cells apart from any of those.
 fn boundary_across(layers: Layers, these: [Cell], those: [Cell]) -> Size? {
   claim if result is none {
-    every a: Cell {
-      every b: Cell {
-        if has_sample_of(layers, these, a) and has_sample_of(layers, those, b) {
-          may_share_a_stand(layers.history, a, b) and may_share_a_stand(layers.history, b, a)
-        }
-      }
+    every a in these {
+      every b in those { may_share_a_stand(layers.history, a, b) }
     }
   }
 
@@ -137,25 +148,25 @@ fn boundary_across(layers: Layers, these: [Cell], those: [Cell]) -> Size? {
   none
 }
 
-// Cells under all the same shapes are kept apart from the same cells, so one can stand for another.
-spec fn has_sample_of(layers: Layers, sampled: [Cell], cell: Cell) -> Bool {
-  cell < layers.over.size and any sample in sampled { layers.over.get(sample) == layers.over[cell] }
+// Cells with the same past are kept apart from the same cells, so one can stand for another.
+spec fn has_sample_of(pasts: [List<Shape>], sampled: [Cell], cell: Cell) -> Bool {
+  cell < pasts.size and any sample in sampled { pasts.get(sample) == pasts[cell] }
 }
 
-// One cell for each history among these cells, so that large stands needn't be compared cell by
-// cell.
-fn samples(layers: Layers, cells: [Cell]) -> List<Cell> {
-  claim every cell in cells { has_sample_of(layers, result, cell) }
+// The first of these cells with each past, so that large stands needn't be compared cell by cell.
+fn samples(pasts: [List<Shape>], cells: [Cell]) -> List<Cell> {
+  claim every cell in cells { has_sample_of(pasts, result, cell) }
+  claim every sample in result { cells.has(sample) }
 
-  var histories = Set<List<Shape>>(), found = List<Cell>()
+  var met = Set<List<Shape>>(), found = List<Cell>()
   for cell in cells {
-    invariant every sample in found { sample < layers.over.size }
-    invariant every shapes in histories {
-      any sample in found { layers.over[sample] == shapes }
+    invariant every sample in found { sample < pasts.size and cells.has(sample) }
+    invariant every past in met {
+      any sample in found { pasts[sample] == past }
     }
 
-    if not histories.has(layers.over[cell]) {
-      histories.add(layers.over[cell])
+    if not met.has(pasts[cell]) {
+      met.add(pasts[cell])
       found.push(cell)
     }
   }
