@@ -4,6 +4,7 @@
 // shapes. Then overlaps that someone drew as one shape are joined again, unless that would put both
 // sides of a boundary in one stand. Erasing lines alone wouldn't do, because the two sides of a
 // line could still be joined around its end.
+import ./facing { cells_kept_apart }
 import ./grid { Cell }
 import ./layers { Layers, Shape, may_share_a_stand, same_top_may_share }
 import ./patches { Patches }
@@ -133,16 +134,26 @@ fn boundary_across(layers: Layers, these: [Cell], those: [Cell]) -> Size? {
     }
   }
 
-  for done, near in these {
-    invariant every a in these[..done] {
-      every b in those { may_share_a_stand(layers.history, a, b) }
-    }
+  // Most groups have one sample, and most boundaries show at the first.
+  first = try these.first()
+  if boundary_from(layers, first, those) is some(split) { return split }
+  if these.size == 1 { return none }
 
-    for at, far in those {
-      invariant every b in those[..at] { may_share_a_stand(layers.history, near, b) }
+  apart = cells_kept_apart(layers, these[1..], those)
+  for near in these[1..] {
+    if apart.has(near) and boundary_from(layers, near, those) is some(split) { return split }
+  }
 
-      if layers.boundary_between(near, far) is some(split) { return split }
-    }
+  none
+}
+
+fn boundary_from(layers: Layers, near: Cell, those: [Cell]) -> Size? {
+  claim if result is none {
+    every far in those { may_share_a_stand(layers.history, near, far) }
+  }
+
+  for far in those {
+    if layers.boundary_between(near, far) is some(split) { return split }
   }
 
   none
