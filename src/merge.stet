@@ -8,7 +8,7 @@ import ./facing { cells_kept_apart }
 import ./grid { Cell }
 import ./layers { Layers, Shape, may_share_a_stand, same_top_may_share }
 import ./patches { Patches }
-import ./settled { tell_enough, unsettled_pasts }
+import ./settled { are_kinds, kinds_of_cells }
 
 // The border between two overlaps, given by the first two cells that face each other across it.
 data Seam { near: Cell, far: Cell, length: Size }
@@ -37,11 +37,11 @@ pub fn merge(survey: Patches, layers: Layers) -> Merged {
   var group = copy overlaps.owner, members = copy overlaps.cells, refusals = List<Refusal>()
   borders = seams(overlaps, layers)
   contested = contested_cells(overlaps, borders)
-  pasts = unsettled_pasts(layers, contested)
-  var sampled = overlaps.cells.map(cells => samples(pasts, cells))
+  kinds = kinds_of_cells(layers, contested)
+  var sampled = overlaps.cells.map(cells => samples(kinds, cells))
   for seam in borders {
     invariant lists_members(group, members) and sampled.size == members.size
-    invariant every cell, id in group { has_sample_of(pasts, sampled[id], cell) }
+    invariant every cell, id in group { has_sample_of(kinds, sampled[id], cell) }
     invariant keeps_boundaries(layers, group)
 
     near = group[seam.near]
@@ -59,7 +59,7 @@ pub fn merge(survey: Patches, layers: Layers) -> Merged {
       (near, far)
     }
 
-    sampled[larger] = samples(pasts, sampled[near] + sampled[far])
+    sampled[larger] = samples(kinds, sampled[near] + sampled[far])
     join(edit group, edit members, larger, smaller)
   }
 
@@ -159,25 +159,25 @@ fn boundary_from(layers: Layers, near: Cell, those: [Cell]) -> Size? {
   none
 }
 
-// Cells with the same past are kept apart from the same cells, so one can stand for another.
-spec fn has_sample_of(pasts: [List<Shape>], sampled: [Cell], cell: Cell) -> Bool {
-  cell < pasts.size and any sample in sampled { pasts.get(sample) == pasts[cell] }
+// Cells of one kind are kept apart from the same cells, so one can stand for another.
+spec fn has_sample_of(kinds: [Int], sampled: [Cell], cell: Cell) -> Bool {
+  cell < kinds.size and any sample in sampled { kinds.get(sample) == kinds[cell] }
 }
 
-// The first of these cells with each past, so that large stands needn't be compared cell by cell.
-fn samples(pasts: [List<Shape>], cells: [Cell]) -> List<Cell> {
-  claim every cell in cells { has_sample_of(pasts, result, cell) }
+// The first of these cells of each kind, so that large stands needn't be compared cell by cell.
+fn samples(kinds: [Int], cells: [Cell]) -> List<Cell> {
+  claim every cell in cells { has_sample_of(kinds, result, cell) }
   claim every sample in result { cells.has(sample) }
 
-  var met = Set<List<Shape>>(), found = List<Cell>()
+  var met = Set<Int>(), found = List<Cell>()
   for cell in cells {
-    invariant every sample in found { sample < pasts.size and cells.has(sample) }
-    invariant every past in met {
-      any sample in found { pasts[sample] == past }
+    invariant every sample in found { sample < kinds.size and cells.has(sample) }
+    invariant every kind in met {
+      any sample in found { kinds[sample] == kind }
     }
 
-    if not met.has(pasts[cell]) {
-      met.add(pasts[cell])
+    if not met.has(kinds[cell]) {
+      met.add(kinds[cell])
       found.push(cell)
     }
   }
