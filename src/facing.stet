@@ -1,19 +1,54 @@
 // Compares two large groups of cells without going through every pair.
 import ./grid { Cell }
-import ./layers { Layers }
+import ./layers { Layers, may_share_a_stand, separates, unites }
 import ./log { Entry }
 
 // Those of `these` cells that a boundary keeps apart from any of `those`.
 pub fn cells_kept_apart(layers: Layers, these: [Cell], those: [Cell]) -> Set<Cell> {
-  // Only a drawing that has cells of both groups can matter.
-  var drawings = Set<Size>()
-  for cell in if these.size < those.size { these } else { those } {
-    for shape in layers.over[cell] { drawings.add(shape.entry) }
+  claim every a in these {
+    result.has(a) or every b in those { may_share_a_stand(layers.history, a, b) }
   }
 
-  var found = Set<Cell>()
-  sift(layers.history, drawings.keys().sorted_by(at => -at), these, those, edit found)
-  found
+  // Only a drawing that has cells of both groups can matter.
+  drawings = drawings_over(layers, if these.size < those.size { these } else { those })
+  Set.of(sift(layers.history, drawings, these, those))
+}
+
+// Positions in the history, the newest first.
+fn drawings_over(layers: Layers, cells: [Cell]) -> List<Size> {
+  claim every at in result { at < layers.history.size }
+  claim every at, entry in layers.history {
+    every cell in cells {
+      if entry.piece_at(cell) is not none { result.has(at) }
+    }
+  }
+
+  var drawings = Set<Size>()
+  for done, cell in cells {
+    for count, shape in layers.over[cell] {
+      invariant every at in drawings { at < layers.history.size }
+      invariant every at, entry in layers.history {
+        every earlier in cells[..done] {
+          if entry.piece_at(earlier) is not none { drawings.has(at) }
+        }
+      }
+
+      invariant every laid in layers.over[cell][..count] { drawings.has(laid.entry) }
+
+      drawings.add(shape.entry)
+    }
+  }
+
+  drawings.keys().sorted_by(at => -at)
+}
+
+// Any of these drawings that separated the two cells was seen by someone who then united them.
+spec fn are_all_lifted(history: [Frozen<Entry>], drawings: [Size], a: Cell, b: Cell) -> Bool {
+  every at in drawings {
+    if history.get(at) is some(split) and separates(split, a, b) {
+      any later in history { later.saw(split) and unites(later, a, b) }
+    }
+  }
 }
 
 // The newest drawing decides about every pair of cells that it covers: either it keeps them apart,
@@ -23,33 +58,109 @@ fn sift(
   newest_first: [Size],
   these: [Cell],
   those: [Cell],
-  edit found: Set<Cell>,
-) {
-  if these.is_empty() or those.is_empty() { return }
+) -> List<Cell> {
+  proved require every each in newest_first { each < history.size }
+  claim every a in these {
+    every b in those { result.has(a) or are_all_lifted(history, newest_first, a, b) }
+  }
+
+  if these.is_empty() or those.is_empty() { return [] }
   at = newest_first.find_where(
     each => has_any(history[each], these) and has_any(history[each], those)
-  ) else return
+  ) else return []
   drawing = history[newest_first[at]]
   older = newest_first[at + 1..]
+  unseen = older.filter(each => not drawing.saw(history[each]))
 
-  covered = those.filter(cell => drawing.piece_at(cell) is not none)
-  piece = drawing.piece_at(covered[0])
-  is_one_piece = covered.all(cell => drawing.piece_at(cell) == piece)
-  var outside = List<Cell>(), united = List<Cell>()
-  for cell in these {
-    its_piece = drawing.piece_at(cell)
-    if its_piece is none {
-      outside.push(cell)
-    } else if is_one_piece and its_piece == piece {
-      united.push(cell)
-    } else {
-      found.add(cell)
+  (these_in, these_out) = divide(drawing, these)
+  (those_in, those_out) = divide(drawing, those)
+  (united, parted) = compare(drawing, these_in, those_in)
+  outside = sift(history, older, these_out, those)
+  across = sift(history, older, united, those_out)
+  inside = sift(history, unseen, united, those_in)
+
+  prove every a in these {
+    every b in those {
+      parted.has(a)
+        or outside.has(a)
+        or across.has(a)
+        or inside.has(a)
+        or are_all_lifted(history, newest_first, a, b)
+    }
+  } by {
+    if not (parted.has(a) or outside.has(a) or across.has(a) or inside.has(a)) {
+      prove are_all_lifted(history, newest_first[..at], a, b)
+      if drawing.piece_at(a) is none {
+        prove are_all_lifted(history, older, a, b)
+      } else if drawing.piece_at(b) is none {
+        prove united.has(a)
+        prove are_all_lifted(history, older, a, b)
+      } else {
+        prove united.has(a) and those_in.has(b)
+        prove unites(drawing, a, b)
+        lifts_what_it_saw(history, newest_first[at], older, unseen, a, b)
+        prove are_all_lifted(history, older, a, b)
+      }
+
+      lifted_in_parts(history, newest_first, at, a, b)
     }
   }
 
-  sift(history, older, outside, those, edit found)
-  sift(history, older, united, those.filter(cell => drawing.piece_at(cell) is none), edit found)
-  sift(history, older.filter(each => not drawing.saw(history[each])), united, covered, edit found)
+  parted + outside + across + inside
+}
+
+proof fn lifted_in_parts(history: [Frozen<Entry>], drawings: [Size], at: Size, a: Cell, b: Cell) {
+  require at < drawings.size
+    and drawings[at] < history.size
+    and not separates(history[drawings[at]], a, b)
+  require are_all_lifted(history, drawings[..at], a, b)
+    and are_all_lifted(history, drawings[at + 1..], a, b)
+  claim are_all_lifted(history, drawings, a, b)
+}
+
+proof fn lifts_what_it_saw(
+  history: [Frozen<Entry>],
+  at: Size,
+  older: [Size],
+  unseen: [Size],
+  a: Cell,
+  b: Cell,
+) {
+  require at < history.size
+  require every each in older {
+    each < history.size and (history[at].saw(history[each]) or unseen.has(each))
+  }
+
+  claim if unites(history[at], a, b) and are_all_lifted(history, unseen, a, b) {
+    are_all_lifted(history, older, a, b)
+  }
+}
+
+// The cells that the drawing covers, and the rest.
+fn divide(drawing: Entry, cells: [Cell]) -> (List<Cell>, List<Cell>) {
+  claim every cell in cells {
+    if drawing.piece_at(cell) is none { result.1.has(cell) } else { result.0.has(cell) }
+  }
+
+  (
+    cells.filter(cell => drawing.piece_at(cell) is not none),
+    cells.filter(cell => drawing.piece_at(cell) is none),
+  )
+}
+
+// Those of `these` that are in one piece with all of `those`, and the rest.
+fn compare(drawing: Entry, these: [Cell], those: [Cell]) -> (List<Cell>, List<Cell>) {
+  claim every a in these { result.0.has(a) or result.1.has(a) }
+  claim every a in result.0 {
+    every b in those { drawing.piece_at(a) == drawing.piece_at(b) }
+  }
+
+  piece = drawing.piece_at(those[0])
+  if those.any(cell => drawing.piece_at(cell) != piece) { return ([], these) }
+  (
+    these.filter(cell => drawing.piece_at(cell) == piece),
+    these.filter(cell => drawing.piece_at(cell) != piece),
+  )
 }
 
 fn has_any(drawing: Entry, cells: [Cell]) -> Bool {

@@ -42,6 +42,16 @@ pub fn merge(survey: Patches, layers: Layers) -> Merged {
   for seam in borders {
     invariant lists_members(group, members) and sampled.size == members.size
     invariant every cell, id in group { has_sample_of(kinds, sampled[id], cell) }
+    invariant every id in group {
+      every sample in sampled[id] { group.get(sample) == id }
+    }
+
+    invariant every a, id in group {
+      every b, other in group {
+        if id == other { contested[a] == contested[b] }
+      }
+    }
+
     invariant keeps_boundaries(layers, group)
 
     near = group[seam.near]
@@ -51,6 +61,18 @@ pub fn merge(survey: Patches, layers: Layers) -> Merged {
     if boundary_across(layers, sampled[near], sampled[far]) is some(split) {
       refusals.push(Refusal { near: seam.near, far: seam.far, split })
       continue
+    }
+
+    prove every a, id in group {
+      every b, other in group {
+        if id == near and other == far {
+          may_share_a_stand(layers.history, a, b) and may_share_a_stand(layers.history, b, a)
+        }
+      }
+    } by {
+      if id == near and other == far {
+        samples_stand_in(layers, contested, kinds, sampled[near], sampled[far], a, b)
+      }
     }
 
     (larger, smaller) = if members[near].size < members[far].size {
@@ -117,8 +139,26 @@ fn seams(overlaps: Patches, layers: Layers) -> List<Seam> {
 
 // For each cell, whether its overlap has a seam.
 fn contested_cells(overlaps: Patches, borders: [Seam]) -> List<Bool> {
+  claim result.size == overlaps.owner.size
+  claim every seam in borders {
+    result.get(seam.near) == true and result.get(seam.far) == true
+  }
+
+  claim every a, id in overlaps.owner {
+    every b, other in overlaps.owner {
+      if id == other { result[a] == result[b] }
+    }
+  }
+
   var has_seam = List.filled(overlaps.cells.size, false)
-  for seam in borders {
+  for at, seam in borders {
+    invariant every done in borders[..at] {
+      done.near < overlaps.owner.size
+        and done.far < overlaps.owner.size
+        and has_seam[overlaps.owner[done.near]]
+        and has_seam[overlaps.owner[done.far]]
+    }
+
     has_seam[overlaps.owner[seam.near]] = true
     has_seam[overlaps.owner[seam.far]] = true
   }
@@ -162,6 +202,31 @@ fn boundary_from(layers: Layers, near: Cell, those: [Cell]) -> Size? {
 // Cells of one kind are kept apart from the same cells, so one can stand for another.
 spec fn has_sample_of(kinds: [Int], sampled: [Cell], cell: Cell) -> Bool {
   cell < kinds.size and any sample in sampled { kinds.get(sample) == kinds[cell] }
+}
+
+proof fn samples_stand_in(
+  layers: Layers,
+  contested: [Bool],
+  kinds: [Int],
+  these: [Cell],
+  those: [Cell],
+  a: Cell,
+  b: Cell,
+) {
+  require are_kinds(layers.history, contested, kinds)
+  require has_sample_of(kinds, these, a) and has_sample_of(kinds, those, b)
+  require contested[a] and contested[b]
+  require every sample in these { contested.get(sample) == true }
+  require every sample in those { contested.get(sample) == true }
+  require every near in these {
+    every far in those { may_share_a_stand(layers.history, near, far) }
+  }
+
+  claim may_share_a_stand(layers.history, a, b) and may_share_a_stand(layers.history, b, a)
+
+  prove every far in those { may_share_a_stand(layers.history, a, far) }
+  prove every far in those { may_share_a_stand(layers.history, far, a) }
+  prove may_share_a_stand(layers.history, b, a)
 }
 
 // The first of these cells of each kind, so that large stands needn't be compared cell by cell.
