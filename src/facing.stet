@@ -89,7 +89,6 @@ fn sift(
     }
   } by {
     if not (parted.has(a) or outside.has(a) or across.has(a) or inside.has(a)) {
-      prove are_all_lifted(history, newest_first[..at], a, b)
       if drawing.piece_at(a) is none {
         prove are_all_lifted(history, older, a, b)
       } else if drawing.piece_at(b) is none {
@@ -98,42 +97,11 @@ fn sift(
       } else {
         prove united.has(a) and those_in.has(b)
         prove unites(drawing, a, b)
-        lifts_what_it_saw(history, newest_first[at], older, unseen, a, b)
-        prove are_all_lifted(history, older, a, b)
       }
-
-      lifted_in_parts(history, newest_first, at, a, b)
     }
   }
 
   parted + outside + across + inside
-}
-
-proof fn lifted_in_parts(history: [Frozen<Entry>], drawings: [Size], at: Size, a: Cell, b: Cell) {
-  require at < drawings.size
-    and drawings[at] < history.size
-    and not separates(history[drawings[at]], a, b)
-  require are_all_lifted(history, drawings[..at], a, b)
-    and are_all_lifted(history, drawings[at + 1..], a, b)
-  claim are_all_lifted(history, drawings, a, b)
-}
-
-proof fn lifts_what_it_saw(
-  history: [Frozen<Entry>],
-  at: Size,
-  older: [Size],
-  unseen: [Size],
-  a: Cell,
-  b: Cell,
-) {
-  require at < history.size
-  require every each in older {
-    each < history.size and (history[at].saw(history[each]) or unseen.has(each))
-  }
-
-  claim if unites(history[at], a, b) and are_all_lifted(history, unseen, a, b) {
-    are_all_lifted(history, older, a, b)
-  }
 }
 
 // The cells that the drawing covers, and the rest.

@@ -224,9 +224,7 @@ proof fn samples_stand_in(
 
   claim may_share_a_stand(layers.history, a, b) and may_share_a_stand(layers.history, b, a)
 
-  prove every far in those { may_share_a_stand(layers.history, a, far) }
   prove every far in those { may_share_a_stand(layers.history, far, a) }
-  prove may_share_a_stand(layers.history, b, a)
 }
 
 // The first of these cells of each kind, so that large stands needn't be compared cell by cell.

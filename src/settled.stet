@@ -221,14 +221,8 @@ fn cells_by_entry(layers: Layers, cells: [Cell]) -> List<List<Cell>> {
   }
 
   var grounds = List.filled(layers.history.size, List<Cell>())
-  for done, cell in cells {
+  for cell in cells {
     for count, shape in layers.over[cell] {
-      invariant every at, entry in layers.history {
-        every earlier in cells[..done] {
-          if entry.piece_at(earlier) is not none { grounds[at].has(earlier) }
-        }
-      }
-
       invariant every laid in layers.over[cell][..count] { grounds[laid.entry].has(cell) }
 
       grounds[shape.entry].push(cell)
