@@ -53,6 +53,7 @@ spec fn are_all_lifted(history: [Frozen<Entry>], drawings: [Size], a: Cell, b: C
 
 // The newest drawing decides about every pair of cells that it covers: either it keeps them apart,
 // or it lifts all the boundaries that it saw. The other pairs are left to the older drawings.
+// Returns those of `these` that some drawing keeps apart from any of `those`.
 fn sift(
   history: [Frozen<Entry>],
   newest_first: [Size],

@@ -133,10 +133,6 @@ fn top_shapes(history: [Frozen<Entry>], newest_first: [Shape]) -> List<Shape> {
   top
 }
 
-pub fn Layers.covers(self, shape: Shape, cell: Cell) -> Bool {
-  @history[shape.entry].piece_at(cell) == shape.piece
-}
-
 // The position in the history of the newest split that still keeps these two cells apart.
 pub fn Layers.boundary_between(self, a: Cell, b: Cell) -> Size? {
   require a < @over.size and b < @over.size

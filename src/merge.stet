@@ -166,7 +166,8 @@ fn contested_cells(overlaps: Patches, borders: [Seam]) -> List<Bool> {
   overlaps.owner.map(overlap => has_seam[overlap])
 }
 
-// Finds a split that keeps any of these cells apart from any of those.
+// Finds a split that keeps any of these cells apart from any of those. Reports name it, so it's
+// always from the first such pair, going through `those` for each of `these` in turn.
 fn boundary_across(layers: Layers, these: [Cell], those: [Cell]) -> Size? {
   claim if result is none {
     every a in these {

@@ -161,6 +161,10 @@ fn drawing_of(layers: Layers, shape: Shape) -> read Drawing {
   drawing
 }
 
+fn covers(layers: Layers, shape: Shape, cell: Cell) -> Bool {
+  layers.history[shape.entry].piece_at(cell) == shape.piece
+}
+
 // The piece has all of these cells, and is no larger.
 pub spec fn is_piece(entry: Entry, piece: Size, cells: [Cell]) -> Bool {
   entry.act is :drawing(drawing)
@@ -175,7 +179,7 @@ pub fn is_exactly(layers: Layers, shape: Shape, cells: [Cell]) -> Bool {
 
   drawing = drawing_of(layers, shape)
   if drawing.piece_sizes[shape.piece] != cells.size
-      or not cells.all(cell => layers.covers(shape, cell)) {
+      or not cells.all(cell => covers(layers, shape, cell)) {
     return false
   }
 
@@ -226,7 +230,7 @@ type Divided = Set<List<Shape>>
 fn covered_by_all(layers: Layers, shapes: [Shape], cell: Cell) -> Bool {
   claim result == every shape in shapes { is_in(layers, shape, cell) }
 
-  shapes.all(shape => layers.covers(shape, cell))
+  shapes.all(shape => covers(layers, shape, cell))
 }
 
 // The cells of each piece of the drawings that naming has needed so far, by position in the

@@ -261,7 +261,9 @@ fn unsettled_pieces(
       }
     }
 
-    if key is some(piece) and not is_drawn_over(layers, unsettled, entry, cells) {
+    // A piece that has all of the ground is known to be unsettled, since its drawing is.
+    if key is some(piece)
+        and (by_piece.size == 1 or not is_drawn_over(layers, unsettled, entry, cells)) {
       pieces.add(piece)
     }
   }
@@ -286,9 +288,9 @@ fn is_drawn_over(layers: Layers, unsettled: Unsettled, entry: Entry, cells: [Cel
   while later.first() is some(shape) {
     invariant every each in later { is_unsettled(unsettled, each) }
 
-    missed = cells.first_where(cell => not layers.covers(shape, cell))
+    missed = cells.first_where(cell => not layers.over[cell].has(shape))
       else return layers.history[shape.entry].saw_all_up_to(entry)
-    later.retain(other => layers.covers(other, missed))
+    later.retain(other => layers.over[missed].has(other))
   }
 
   false
