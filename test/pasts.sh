@@ -3,7 +3,7 @@
 # the edits after them. This runs the built program, $PROGRAM.
 set -eu
 
-cpu_seconds=10  # Each script needs one or two.
+cpu_seconds=10  # The slowest script needs about three.
 
 helpers='
   function letters(x) { return (x < 26 ? "" : letters(int(x / 26) - 1)) sprintf("%c", 97 + x % 26) }
