@@ -73,12 +73,12 @@ fn sift(
   older = newest_first[at + 1..]
   unseen = older.filter(each => not drawing.saw(history[each]))
 
-  (these_in, these_out) = divide(drawing, these)
-  (those_in, those_out) = divide(drawing, those)
-  (united, parted) = compare(drawing, these_in, those_in)
-  outside = sift(history, older, these_out, those)
-  across = sift(history, older, united, those_out)
-  inside = sift(history, unseen, united, those_in)
+  near = divide_by_cover(drawing, these)
+  far = divide_by_cover(drawing, those)
+  ByPiece { united, parted } = divide_by_piece(drawing, near.covered, far.covered)
+  outside = sift(history, older, near.uncovered, those)
+  across = sift(history, older, united, far.uncovered)
+  inside = sift(history, unseen, united, far.covered)
 
   prove every a in these {
     every b in those {
@@ -96,7 +96,7 @@ fn sift(
         prove united.has(a)
         prove are_all_lifted(history, older, a, b)
       } else {
-        prove united.has(a) and those_in.has(b)
+        prove united.has(a) and far.covered.has(b)
         prove unites(drawing, a, b)
       }
     }
@@ -105,31 +105,42 @@ fn sift(
   parted + outside + across + inside
 }
 
-// The cells that the drawing covers, and the rest.
-fn divide(drawing: Entry, cells: [Cell]) -> (List<Cell>, List<Cell>) {
+data ByCover { covered: List<Cell>, uncovered: List<Cell> }
+
+// Sorts cells by whether the drawing covers them.
+fn divide_by_cover(drawing: Entry, cells: [Cell]) -> ByCover {
   claim every cell in cells {
-    if drawing.piece_at(cell) is none { result.1.has(cell) } else { result.0.has(cell) }
+    if drawing.piece_at(cell) is none {
+      result.uncovered.has(cell)
+    } else {
+      result.covered.has(cell)
+    }
   }
 
-  (
-    cells.filter(cell => drawing.piece_at(cell) is not none),
-    cells.filter(cell => drawing.piece_at(cell) is none),
-  )
+  ByCover {
+    covered: cells.filter(cell => drawing.piece_at(cell) is not none),
+    uncovered: cells.filter(cell => drawing.piece_at(cell) is none),
+  }
 }
 
-// Those of `these` that are in one piece with all of `those`, and the rest.
-fn compare(drawing: Entry, these: [Cell], those: [Cell]) -> (List<Cell>, List<Cell>) {
-  claim every a in these { result.0.has(a) or result.1.has(a) }
-  claim every a in result.0 {
+data ByPiece { united: List<Cell>, parted: List<Cell> }
+
+// Sorts `these` by whether the drawing has them in one piece with all of `those`.
+fn divide_by_piece(drawing: Entry, these: [Cell], those: [Cell]) -> ByPiece {
+  claim every a in these { result.united.has(a) or result.parted.has(a) }
+  claim every a in result.united {
     every b in those { drawing.piece_at(a) == drawing.piece_at(b) }
   }
 
   piece = drawing.piece_at(those[0])
-  if those.any(cell => drawing.piece_at(cell) != piece) { return ([], these) }
-  (
-    these.filter(cell => drawing.piece_at(cell) == piece),
-    these.filter(cell => drawing.piece_at(cell) != piece),
-  )
+  if those.any(cell => drawing.piece_at(cell) != piece) {
+    return ByPiece { united: [], parted: these }
+  }
+
+  ByPiece {
+    united: these.filter(cell => drawing.piece_at(cell) == piece),
+    parted: these.filter(cell => drawing.piece_at(cell) != piece),
+  }
 }
 
 fn has_any(drawing: Entry, cells: [Cell]) -> Bool {

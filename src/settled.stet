@@ -9,11 +9,11 @@ import ./layers { Layers, Shape, may_share_a_stand, separates, unites }
 import ./log { Entry }
 
 // Contested cells of one kind are kept apart from the same contested cells.
-pub spec fn are_kinds(history: [Frozen<Entry>], contested: [Bool], kinds: [Int]) -> Bool {
-  kinds.size == contested.size and every a, kind in kinds {
+pub spec fn are_kinds(history: [Frozen<Entry>], is_contested: [Bool], kinds: [Int]) -> Bool {
+  kinds.size == is_contested.size and every a, kind in kinds {
     every alike, its_kind in kinds {
       every b in 0..kinds.size {
-        if contested[a] and contested[alike] and contested[b] and kind == its_kind {
+        if is_contested[a] and is_contested[alike] and is_contested[b] and kind == its_kind {
           may_share_a_stand(history, a, b) == may_share_a_stand(history, alike, b)
         }
       }
@@ -22,74 +22,80 @@ pub spec fn are_kinds(history: [Frozen<Entry>], contested: [Bool], kinds: [Int])
 }
 
 // Gives each cell a kind, which contested cells share if they only differ in what's settled.
-pub fn kinds_of_cells(layers: Layers, contested: [Bool]) -> List<Int> {
-  require contested.size == layers.over.size
-  claim are_kinds(layers.history, contested, result)
+pub fn kinds_of_cells(layers: Layers, is_contested: [Bool]) -> List<Int> {
+  require is_contested.size == layers.over.size
+  claim are_kinds(layers.history, is_contested, result)
 
-  // Most cells are under just the same shapes as an earlier one, and needn't be looked at again.
-  (firsts, first_like) = first_under_same_shapes(layers, contested)
-  unsettled = find_unsettled(layers, firsts)
-  kind = first_with_same_past(layers, unsettled, firsts)
-  prove every a in firsts {
-    every alike in firsts {
-      every b in firsts {
-        if kind[a] == kind[alike] and may_share_a_stand(layers.history, a, b) {
+  proxies = choose_proxies(layers, is_contested)
+  unsettled = find_unsettled(layers, proxies.cells)
+  kinds = kinds_by_past(layers, unsettled, proxies.cells)
+  prove every a in proxies.cells {
+    every alike in proxies.cells {
+      every b in proxies.cells {
+        if kinds[a] == kinds[alike] and may_share_a_stand(layers.history, a, b) {
           may_share_a_stand(layers.history, alike, b)
         }
       }
     }
   } by {
-    alike_may_share(layers, firsts, unsettled, a, alike, b)
+    alike_may_share(layers, proxies.cells, unsettled, a, alike, b)
   }
 
-  prove every a in 0..contested.size {
-    every b in 0..contested.size {
-      if contested[a] and contested[b] {
+  prove every a in 0..is_contested.size {
+    every b in 0..is_contested.size {
+      if is_contested[a] and is_contested[b] {
         may_share_a_stand(layers.history, a, b)
-          == may_share_a_stand(layers.history, first_like[a], first_like[b])
+          == may_share_a_stand(layers.history, proxies.for_cell[a], proxies.for_cell[b])
       }
     }
   } by {
-    same_shapes_may_share(layers, a, first_like[a], b, first_like[b])
+    same_shapes_may_share(layers, a, proxies.for_cell[a], b, proxies.for_cell[b])
   }
 
-  first_like.map(first => kind[first])
+  proxies.for_cell.map(proxy => kinds[proxy])
 }
 
-// Returns the first contested cell under each list of shapes, and which of those each contested
-// cell is like.
-fn first_under_same_shapes(layers: Layers, contested: [Bool]) -> (List<Cell>, List<Cell>) {
-  require contested.size == layers.over.size
-  claim result.1.size == contested.size and every first in result.0 { first < contested.size }
-  claim every cell, first in result.1 {
-    first < contested.size
-      and if contested[cell] {
-        result.0.has(first) and layers.over[first] == layers.over[cell]
+// Most cells are under just the same shapes as an earlier one, and needn't be looked at again. So
+// the first contested cell under each list of shapes is a proxy for the others.
+data Proxies {
+  cells: List<Cell>,
+  for_cell: List<Cell>,  // each cell's proxy, or the cell itself if it isn't contested
+}
+
+fn choose_proxies(layers: Layers, is_contested: [Bool]) -> Proxies {
+  require is_contested.size == layers.over.size
+  claim result.for_cell.size == is_contested.size
+  claim every proxy in result.cells { proxy < is_contested.size }
+  claim every cell, proxy in result.for_cell {
+    proxy < is_contested.size
+      and if is_contested[cell] {
+        result.cells.has(proxy) and layers.over[proxy] == layers.over[cell]
       }
   }
 
-  var first_under = Map<List<Shape>, Cell>(), first_like = List<Cell>()
+  var by_shapes = Map<List<Shape>, Cell>(), for_cell = List<Cell>()
   for cell, shapes in layers.over {
-    invariant first_like.size == cell
-    invariant every key, first in first_under { first < cell and layers.over[first] == key }
-    invariant every done, first in first_like {
-      first < cell and if contested[done] { first_under.get(layers.over[done]) == first }
+    invariant for_cell.size == cell
+    invariant every key, proxy in by_shapes { proxy < cell and layers.over[proxy] == key }
+    invariant every done, proxy in for_cell {
+      proxy < cell and if is_contested[done] { by_shapes.get(layers.over[done]) == proxy }
     }
 
-    if not contested[cell] {
-      first_like.push(cell)
-    } else if cell > 0 and contested[cell - 1] and layers.over[cell - 1] == shapes {
-      first_like.push(first_like[cell - 1])  // This is quicker than looking them up.
+    if not is_contested[cell] {
+      for_cell.push(cell)
+    } else if cell > 0 and is_contested[cell - 1] and layers.over[cell - 1] == shapes {
+      for_cell.push(for_cell[cell - 1])  // This is quicker than looking them up.
     } else {
-      first_like.push(first_under.get_or_insert(shapes, cell))
+      for_cell.push(by_shapes.get_or_insert(shapes, cell))
     }
   }
 
-  (first_under.values(), first_like)
+  Proxies { cells: by_shapes.values(), for_cell }
 }
 
-// For each of these cells, the first of them that has the same past. The list is for the whole map.
-fn first_with_same_past(layers: Layers, unsettled: Unsettled, cells: [Cell]) -> List<Int> {
+// Gives these cells their kinds, in a list for the whole map. A kind is numbered by the first of
+// them that has its past.
+fn kinds_by_past(layers: Layers, unsettled: Unsettled, cells: [Cell]) -> List<Int> {
   claim result.size == layers.over.size
   claim every a in cells {
     every b in cells {
@@ -97,23 +103,23 @@ fn first_with_same_past(layers: Layers, unsettled: Unsettled, cells: [Cell]) -> 
     }
   }
 
-  var first_with = Map<Past, Cell>(), firsts = List.filled(layers.over.size, 0)
+  var by_past = Map<Past, Cell>(), kinds = List.filled(layers.over.size, 0)
   for at, cell in cells {
-    invariant every past, first in first_with {
-      first < layers.over.size and is_past(unsettled, layers.over[first], past)
+    invariant every past, kind in by_past {
+      kind < layers.over.size and is_past(unsettled, layers.over[kind], past)
     }
 
     invariant every done in cells[..at] {
-      done < firsts.size and 0 <= firsts[done] and are_alike(layers, unsettled, done, firsts[done])
+      done < kinds.size and 0 <= kinds[done] and are_alike(layers, unsettled, done, kinds[done])
     }
 
     past = past_of(unsettled, layers.over[cell])
-    first = first_with.get_or_insert(past, cell)
-    proof same_past_is_alike(layers, unsettled, cell, first, past)
-    firsts[cell] = first
+    kind = by_past.get_or_insert(past, cell)
+    proof same_past_is_alike(layers, unsettled, cell, kind, past)
+    kinds[cell] = kind
   }
 
-  firsts
+  kinds
 }
 
 // For each entry that's an unsettled drawing, its unsettled pieces.
@@ -123,31 +129,39 @@ fn is_unsettled(unsettled: Unsettled, shape: Shape) -> Bool {
   unsettled.get(shape.entry) is some(some(pieces)) and pieces.has(shape.piece)
 }
 
-// The unsettled drawings over a cell, each with the cell's piece unless that's settled.
-type Past = List<(Size, Size?)>
+// What an unsettled drawing leaves on a cell. `piece` is the cell's piece, unless that's settled.
+data Trace { entry: Size, piece: Size? }
+
+// The traces of all the unsettled drawings over a cell.
+type Past = List<Trace>
 
 fn past_of(unsettled: Unsettled, shapes: [Shape]) -> Past {
   claim is_past(unsettled, shapes, result)
 
-  shapes
-    .filter(shape => unsettled[shape.entry] is not none)
-    .map(shape => (shape.entry, if is_unsettled(unsettled, shape) { shape.piece } else { none }))
+  shapes.filter(shape => unsettled[shape.entry] is not none).map(shape => Trace {
+    entry: shape.entry,
+    piece: if is_unsettled(unsettled, shape) { shape.piece } else { none },
+  })
 }
 
 spec fn is_past(unsettled: Unsettled, shapes: [Shape], past: Past) -> Bool {
   (every shape in shapes {
     if unsettled.get(shape.entry) is some(some(_)) {
-      any part in past { stands_for(unsettled, part, shape) }
+      any trace in past { is_trace_of(unsettled, trace, shape) }
     }
   })
-    and every part in past {
-      any shape in shapes { stands_for(unsettled, part, shape) }
+    and every trace in past {
+      any shape in shapes { is_trace_of(unsettled, trace, shape) }
     }
 }
 
-spec fn stands_for(unsettled: Unsettled, part: (Size, Size?), shape: Shape) -> Bool {
-  part.0 == shape.entry
-    and if is_unsettled(unsettled, shape) { part.1 == shape.piece } else { part.1 is none }
+spec fn is_trace_of(unsettled: Unsettled, trace: Trace, shape: Shape) -> Bool {
+  trace.entry == shape.entry
+    and if is_unsettled(unsettled, shape) {
+      trace.piece == shape.piece
+    } else {
+      trace.piece is none
+    }
 }
 
 // Each unsettled drawing or piece that has one of the two cells has the other too.
@@ -189,18 +203,19 @@ spec fn is_rightly_settled(layers: Layers, cells: [Cell], unsettled: Unsettled, 
   }
 }
 
-fn find_unsettled(layers: Layers, contested: [Cell]) -> Unsettled {
-  proved require every cell in contested { cell < layers.over.size }
+// Takes these cells for all of the contested ground.
+fn find_unsettled(layers: Layers, cells: [Cell]) -> Unsettled {
+  proved require every cell in cells { cell < layers.over.size }
   claim result.size == layers.history.size
-  claim every at in 0..result.size { is_rightly_settled(layers, contested, result, at) }
+  claim every at in 0..result.size { is_rightly_settled(layers, cells, result, at) }
 
-  grounds = cells_by_entry(layers, contested)
+  grounds = cells_by_entry(layers, cells)
   var unsettled: Unsettled = List.filled(layers.history.size, none)
   for at, entry in reverse layers.history {
     invariant unsettled.size == layers.history.size
       and every left in 0..at { unsettled[left] is none }
     invariant every done in at..unsettled.size {
-      is_rightly_settled(layers, contested, unsettled, done)
+      is_rightly_settled(layers, cells, unsettled, done)
     }
 
     if not is_drawn_over(layers, unsettled, entry, grounds[at]) {
