@@ -4,8 +4,22 @@
 // shapes. Then overlaps that someone drew as one shape are joined again, unless that would put both
 // sides of a boundary in one stand. Erasing lines alone wouldn't do, because the two sides of a
 // line could still be joined around its end.
+//
+// So at each seam, the merge asks whether a boundary keeps any cell of one group apart from any
+// cell of the other. Three short cuts, each built on the last, save it from trying every pair:
+//
+// 1. Kinds (src/settled.stet). Before any join, the contested cells, whose overlaps have a seam,
+//    are sorted into kinds. Cells of one kind are kept apart from the same cells.
+// 2. Samples (src/groups.stet). So a group keeps one cell of each kind that it has, and only these
+//    samples are compared.
+// 3. Sifting (src/facing.stet). Where two groups still have many samples, they're compared a
+//    drawing at a time. That picks out the samples that a boundary affects, and only those are then
+//    tried a pair at a time, to find the split to blame.
+//
+// None of them changes the answer. `plain_merge`, in src/merge.tests, does without all three.
 import ./facing { cells_kept_apart }
 import ./grid { Cell }
+import ./groups { Groups, has_sample_of }
 import ./layers { Layers, Shape, may_share_a_stand, same_top_may_share }
 import ./patches { Patches }
 import ./settled { are_kinds, kinds_of_cells }
@@ -32,60 +46,53 @@ pub fn merge(survey: Patches, layers: Layers) -> Merged {
   claim result.stands.grid == survey.grid
   claim keeps_boundaries(layers, result.stands.owner)
 
-  // One large group can have thousands of seams, so no step of the loop goes through its cells.
   overlaps = intersect(survey, layers)
-  var group = copy overlaps.owner, members = copy overlaps.cells, refusals = List<Refusal>()
   borders = seams(overlaps, layers)
-  contested = contested_cells(overlaps, borders)
-  kinds = kinds_of_cells(layers, contested)
-  var sampled = overlaps.cells.map(cells => samples(kinds, cells))
+  is_contested = flag_contested(overlaps, borders)
+  var groups = Groups.of(overlaps, kinds_of_cells(layers, is_contested)), refusals = List<Refusal>()
   for seam in borders {
-    invariant lists_members(group, members) and sampled.size == members.size
-    invariant every cell, id in group { has_sample_of(kinds, sampled[id], cell) }
-    invariant every id in group {
-      every sample in sampled[id] { group.get(sample) == id }
-    }
-
-    invariant every a, id in group {
-      every b, other in group {
-        if id == other { contested[a] == contested[b] }
+    invariant are_kinds(layers.history, is_contested, groups.kinds)
+    invariant every a, id in groups.owner {
+      every b, other in groups.owner {
+        if id == other { is_contested[a] == is_contested[b] }
       }
     }
 
-    invariant keeps_boundaries(layers, group)
+    invariant keeps_boundaries(layers, groups.owner)
 
-    near = group[seam.near]
-    far = group[seam.far]
+    near = groups.owner[seam.near]
+    far = groups.owner[seam.far]
     if near == far { continue }
 
-    if boundary_across(layers, sampled[near], sampled[far]) is some(split) {
+    if boundary_across(layers, groups.samples[near], groups.samples[far]) is some(split) {
       refusals.push(Refusal { near: seam.near, far: seam.far, split })
       continue
     }
 
-    prove every a, id in group {
-      every b, other in group {
+    prove every a, id in groups.owner {
+      every b, other in groups.owner {
         if id == near and other == far {
           may_share_a_stand(layers.history, a, b) and may_share_a_stand(layers.history, b, a)
         }
       }
     } by {
       if id == near and other == far {
-        samples_stand_in(layers, contested, kinds, sampled[near], sampled[far], a, b)
+        samples_stand_in(
+          layers,
+          is_contested,
+          groups.kinds,
+          groups.samples[near],
+          groups.samples[far],
+          a,
+          b,
+        )
       }
     }
 
-    (larger, smaller) = if members[near].size < members[far].size {
-      (far, near)
-    } else {
-      (near, far)
-    }
-
-    sampled[larger] = samples(kinds, sampled[near] + sampled[far])
-    join(edit group, edit members, larger, smaller)
+    groups.join(near, far)
   }
 
-  Merged { stands: Patches.of(survey.grid, group), refusals }
+  Merged { stands: Patches.of(survey.grid, groups.owner), refusals }
 }
 
 fn intersect(survey: Patches, layers: Layers) -> Patches {
@@ -93,17 +100,18 @@ fn intersect(survey: Patches, layers: Layers) -> Patches {
   claim result.grid == survey.grid
   claim keeps_boundaries(layers, result.owner)
 
-  // A cell's label is the first cell that's like it. The survey only counts where nobody has drawn.
-  var first_like = Map<(List<Shape>, Int?), Cell>(), labels = List<Int>()
+  // A cell's label is the first cell under the same top shapes. The survey only counts where nobody
+  // has drawn.
+  var first_under = Map<(List<Shape>, Int?), Cell>(), labels = List<Int>()
   for cell, top in layers.top {
     invariant labels.size == cell
-    invariant every key, first in first_like { first < cell and layers.top[first] == key.0 }
+    invariant every key, first in first_under { first < cell and layers.top[first] == key.0 }
     invariant every done, first in labels {
       0 <= first < cell and layers.top[first] == layers.top[done]
     }
 
     surveyed: Int? = if top.is_empty() { survey.owner[cell] } else { none }
-    labels.push(first_like.get_or_insert((top, surveyed), cell))
+    labels.push(first_under.get_or_insert((top, surveyed), cell))
   }
 
   prove every a in 0..labels.size {
@@ -138,7 +146,7 @@ fn seams(overlaps: Patches, layers: Layers) -> List<Seam> {
 }
 
 // For each cell, whether its overlap has a seam.
-fn contested_cells(overlaps: Patches, borders: [Seam]) -> List<Bool> {
+fn flag_contested(overlaps: Patches, borders: [Seam]) -> List<Bool> {
   claim result.size == overlaps.owner.size
   claim every seam in borders {
     result.get(seam.near) == true and result.get(seam.far) == true
@@ -200,25 +208,20 @@ fn boundary_from(layers: Layers, near: Cell, those: [Cell]) -> Size? {
   none
 }
 
-// Cells of one kind are kept apart from the same cells, so one can stand for another.
-spec fn has_sample_of(kinds: [Int], sampled: [Cell], cell: Cell) -> Bool {
-  cell < kinds.size and any sample in sampled { kinds.get(sample) == kinds[cell] }
-}
-
 proof fn samples_stand_in(
   layers: Layers,
-  contested: [Bool],
+  is_contested: [Bool],
   kinds: [Int],
   these: [Cell],
   those: [Cell],
   a: Cell,
   b: Cell,
 ) {
-  require are_kinds(layers.history, contested, kinds)
+  require are_kinds(layers.history, is_contested, kinds)
   require has_sample_of(kinds, these, a) and has_sample_of(kinds, those, b)
-  require contested[a] and contested[b]
-  require every sample in these { contested.get(sample) == true }
-  require every sample in those { contested.get(sample) == true }
+  require is_contested[a] and is_contested[b]
+  require every sample in these { is_contested.get(sample) == true }
+  require every sample in those { is_contested.get(sample) == true }
   require every near in these {
     every far in those { may_share_a_stand(layers.history, near, far) }
   }
@@ -226,52 +229,4 @@ proof fn samples_stand_in(
   claim may_share_a_stand(layers.history, a, b) and may_share_a_stand(layers.history, b, a)
 
   prove every far in those { may_share_a_stand(layers.history, far, a) }
-}
-
-// The first of these cells of each kind, so that large stands needn't be compared cell by cell.
-fn samples(kinds: [Int], cells: [Cell]) -> List<Cell> {
-  claim every cell in cells { has_sample_of(kinds, result, cell) }
-  claim every sample in result { cells.has(sample) }
-
-  var met = Set<Int>(), found = List<Cell>()
-  for cell in cells {
-    invariant every sample in found { sample < kinds.size and cells.has(sample) }
-    invariant every kind in met {
-      any sample in found { kinds[sample] == kind }
-    }
-
-    if not met.has(kinds[cell]) {
-      met.add(kinds[cell])
-      found.push(cell)
-    }
-  }
-
-  found
-}
-
-spec fn lists_members(group: [Int], members: [List<Cell>]) -> Bool {
-  (every cell, id in group { 0 <= id < members.size and members[id].has(cell) })
-    and every id, cells in members {
-      every cell in cells { cell < group.size and group[cell] == id }
-    }
-}
-
-fn join(edit group: List<Int>, edit members: List<List<Cell>>, kept: Int, absorbed: Int) {
-  proved require lists_members(group, members)
-  require 0 <= kept < members.size and 0 <= absorbed < members.size and kept != absorbed
-  claim lists_members(group, members) and group.size == (old group).size
-  claim every cell, id in old group {
-    group[cell] == if id == absorbed { kept } else { id }
-  }
-
-  moved = replace(edit members[absorbed], [])
-  for at, cell in moved {
-    invariant every other, id in old group {
-      group[other] == if moved[..at].has(other) { kept } else { id }
-    }
-
-    group[cell] = kept
-  }
-
-  members[kept].append(moved)
 }
