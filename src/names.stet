@@ -2,8 +2,11 @@
 import ./estate { Estate }
 import ./grid { Cell, letters }
 import ./layers { Layers, Shape }
-import ./log { Drawing, Entry, Naming }
+import ./log { Drawing, Naming }
 import ./patches { Patches }
+import ./shapes {
+  covered_by_all, drawing_of, is_common_ground, is_exactly, is_in, same_cells, sizes_are_true,
+}
 
 pub type Name =
   | surveyed(Int)                        // Ridge
@@ -30,22 +33,6 @@ pub spec fn Name.fits(self, survey: Patches, layers: Layers, cells: [Cell]) -> B
 // The position in the history of the naming that this name comes from.
 pub spec fn Name.naming(self) -> Size? {
   if self is :given(at) | :namesake(at, _) { at } else { none }
-}
-
-spec fn is_common_ground(layers: Layers, shapes: [Shape], cells: [Cell]) -> Bool {
-  every cell: Cell {
-    cells.has(cell) == every shape in shapes { is_in(layers, shape, cell) }
-  }
-}
-
-spec fn is_in(layers: Layers, shape: Shape, cell: Cell) -> Bool {
-  shape.entry < layers.history.size and layers.history[shape.entry].piece_at(cell) == shape.piece
-}
-
-spec fn sizes_are_true(layers: Layers) -> Bool {
-  every entry in layers.history {
-    if entry.act is :drawing(drawing) { drawing.has_true_sizes() }
-  }
 }
 
 pub fn Name.spell(self, estate: Estate, layers: Layers) -> Text {
@@ -156,37 +143,6 @@ fn is_as_surveyed(survey: Patches, stand: Int, cells: [Cell]) -> Bool {
   true
 }
 
-fn drawing_of(layers: Layers, shape: Shape) -> read Drawing {
-  :drawing(drawing) = layers.history[shape.entry].act else panic("only a drawing has shapes")
-  drawing
-}
-
-fn covers(layers: Layers, shape: Shape, cell: Cell) -> Bool {
-  layers.history[shape.entry].piece_at(cell) == shape.piece
-}
-
-// The piece has all of these cells, and is no larger.
-pub spec fn is_piece(entry: Entry, piece: Size, cells: [Cell]) -> Bool {
-  entry.act is :drawing(drawing)
-    and drawing.piece_sizes.get(piece) == cells.size
-    and every cell in cells { entry.piece_at(cell) == piece }
-}
-
-pub fn is_exactly(layers: Layers, shape: Shape, cells: [Cell]) -> Bool {
-  proved require cells.all_distinct(cell => cell)
-  claim result == is_piece(layers.history[shape.entry], shape.piece, cells)
-  claim if result and sizes_are_true(layers) { is_common_ground(layers, [shape], cells) }
-
-  drawing = drawing_of(layers, shape)
-  if drawing.piece_sizes[shape.piece] != cells.size
-      or not cells.all(cell => covers(layers, shape, cell)) {
-    return false
-  }
-
-  proof fills_its_piece(drawing, shape.piece, cells)
-  true
-}
-
 // Whether the cells are just those that all of these shapes have in common.
 fn is_whole_overlap(
   layers: Layers,
@@ -227,12 +183,6 @@ fn is_whole_overlap(
 // large pieces can cross in thousands of places, and would otherwise be read through for each.
 type Divided = Set<List<Shape>>
 
-fn covered_by_all(layers: Layers, shapes: [Shape], cell: Cell) -> Bool {
-  claim result == every shape in shapes { is_in(layers, shape, cell) }
-
-  shapes.all(shape => covers(layers, shape, cell))
-}
-
 // The cells of each piece of the drawings that naming has needed so far, by position in the
 // history. Without this, a drawing with many pieces would be read through once for each stand.
 type PieceCells = Map<Size, List<List<Cell>>>
@@ -255,29 +205,4 @@ fn cells_by_piece(drawing: Drawing) -> List<List<Cell>> {
   var cells = List.filled(drawing.piece_sizes.size, List<Cell>())
   for cell, piece in drawing.piece { cells[piece].push(cell) }
   cells
-}
-
-// If a list has some cells, and is no longer than they are, it has no others.
-proof fn same_cells(cells: [Cell], listed: [Cell]) {
-  require cells.all_distinct(cell => cell), every cell in cells { listed.has(cell) }
-  claim if listed.size == cells.size {
-    every cell in listed { cells.has(cell) }
-  }
-
-  pigeonhole(cells, cell => cell, listed)
-}
-
-proof fn fills_its_piece(drawing: Drawing, piece: Size, cells: [Cell]) {
-  require cells.all_distinct(cell => cell), every cell in cells { drawing.piece.get(cell) == piece }
-  require drawing.piece_sizes.get(piece) == cells.size
-  claim if drawing.has_true_sizes() {
-    every cell, its_piece in drawing.piece {
-      if its_piece == piece { cells.has(cell) }
-    }
-  }
-
-  same_cells(
-    cells,
-    drawing.piece.entry_list().filter(each => each.value == piece).map(each => each.key),
-  )
 }

@@ -4,8 +4,9 @@ import ./estate { Estate }
 import ./grid { Cell }
 import ./layers { Layers }
 import ./log { Entry }
-import ./names { Name, is_exactly, is_piece, naming_at }
+import ./names { Name, naming_at }
 import ./patches { Patches }
+import ./shapes { is_exactly, is_piece }
 
 spec fn was_redrawn(history: [Frozen<Entry>], naming: Entry, cells: [Cell]) -> Bool {
   any later in history {
