@@ -1,12 +1,11 @@
 // Names each stand for the ground that it has.
+import ./common_areas { CommonAreas, fills_common_ground }
 import ./estate { Estate }
 import ./grid { Cell, letters }
 import ./layers { Layers, Shape }
-import ./log { Drawing, Naming }
+import ./log { Naming }
 import ./patches { Patches }
-import ./shapes {
-  covered_by_all, drawing_of, is_common_ground, is_exactly, is_in, same_cells, sizes_are_true,
-}
+import ./shapes { covered_by_all, is_common_ground, is_exactly, same_cells, sizes_are_true }
 
 pub type Name =
   | surveyed(Int)                        // Ridge
@@ -67,10 +66,8 @@ pub fn name_stands(survey: Patches, layers: Layers, stands: Patches) -> List<Nam
   claim every stand, name in result { name.fits(survey, layers, stands.cells[stand]) }
   claim every name in result { name.naming() is none }
 
-  var piece_cells: PieceCells = Map(), divided: Divided = Set(), names = List<Name>()
-  for cells in stands.cells {
-    names.push(stand_name(survey, layers, cells, edit piece_cells, edit divided))
-  }
+  var areas = CommonAreas.of(layers), names = List<Name>()
+  for cells in stands.cells { names.push(stand_name(survey, layers, cells, edit areas)) }
 
   names
 }
@@ -93,15 +90,9 @@ pub proof fn names_differ(
 
 // A shape that someone drew or surveyed keeps its name. A stand that nobody drew is named for the
 // shapes that it came from, and if those don't say which ground it is, for its first cell too.
-fn stand_name(
-  survey: Patches,
-  layers: Layers,
-  cells: [Cell],
-  edit piece_cells: PieceCells,
-  edit divided: Divided,
-) -> Name {
-  proved require cells.all_distinct(cell => cell) and is_cache_of(layers, piece_cells)
-  claim is_cache_of(layers, piece_cells)
+fn stand_name(survey: Patches, layers: Layers, cells: [Cell], edit areas: CommonAreas) -> Name {
+  proved require cells.all_distinct(cell => cell) and identical(areas.layers, layers)
+  claim identical(areas.layers, layers)
   claim result.fits(survey, layers, cells) and result.naming() is none
 
   if layers.over[cells[0]].first_where(shape => is_exactly(layers, shape, cells)) is some(shape) {
@@ -118,12 +109,11 @@ fn stand_name(
 
   // A combination that made no difference to this stand doesn't rename it.
   pieces = shapes.filter(shape => not layers.history[shape.entry].is_combination())
-  if is_whole_overlap(layers, pieces, cells, edit piece_cells, edit divided) {
-    return :overlap(pieces)
-  }
-
-  if is_whole_overlap(layers, shapes, cells, edit piece_cells, edit divided) {
-    return :overlap(shapes)
+  for crossing in [pieces[..], shapes[..]] {
+    if lies_in_all(layers, crossing, cells) and areas.measure(crossing) == cells.size {
+      proof fills_common_ground(layers, crossing, cells)
+      return :overlap(crossing)
+    }
   }
 
   :made_from(shapes, cells[0])
@@ -143,66 +133,7 @@ fn is_as_surveyed(survey: Patches, stand: Int, cells: [Cell]) -> Bool {
   true
 }
 
-// Whether the cells are just those that all of these shapes have in common.
-fn is_whole_overlap(
-  layers: Layers,
-  shapes: [Shape],
-  cells: [Cell],
-  edit piece_cells: PieceCells,
-  edit divided: Divided,
-) -> Bool {
-  proved require cells.all_distinct(cell => cell) and is_cache_of(layers, piece_cells)
-  claim is_cache_of(layers, piece_cells)
-  claim if result { is_common_ground(layers, shapes, cells) }
-
-  smallest =
-    shapes.min_by(shape => drawing_of(layers, shape).piece_sizes[shape.piece]) else return false
-  if divided.has(shapes) or not cells.all(cell => covered_by_all(layers, shapes, cell)) {
-    return false
-  }
-
-  if not piece_cells.has(smallest.entry) {
-    piece_cells[smallest.entry] = cells_by_piece(drawing_of(layers, smallest))
-  }
-
-  candidates = piece_cells[smallest.entry][smallest.piece]
-  prove every cell: Cell {
-    if is_in(layers, smallest, cell) { candidates.has(cell) }
-  }
-
-  prove every cell in cells { is_in(layers, smallest, cell) }
-  spec common = candidates.filter(cell => covered_by_all(layers, shapes, cell))
-  prove every cell in cells { common.has(cell) }
-  proof same_cells(cells, common)
-  is_whole = candidates.count(cell => covered_by_all(layers, shapes, cell)) == cells.size
-  if not is_whole { divided.add(shapes) }
-  is_whole
-}
-
-// Shapes whose common ground was found to lie in several stands, so that it's none of theirs. Two
-// large pieces can cross in thousands of places, and would otherwise be read through for each.
-type Divided = Set<List<Shape>>
-
-// The cells of each piece of the drawings that naming has needed so far, by position in the
-// history. Without this, a drawing with many pieces would be read through once for each stand.
-type PieceCells = Map<Size, List<List<Cell>>>
-
-spec fn is_cache_of(layers: Layers, piece_cells: PieceCells) -> Bool {
-  every entry, by_piece in piece_cells {
-    entry < layers.history.size
-      and layers.history[entry].act is :drawing(drawing)
-      and lists_pieces(drawing, by_piece)
-  }
-}
-
-spec fn lists_pieces(drawing: Drawing, by_piece: [List<Cell>]) -> Bool {
-  every cell, piece in drawing.piece { piece < by_piece.size and by_piece[piece].has(cell) }
-}
-
-fn cells_by_piece(drawing: Drawing) -> List<List<Cell>> {
-  claim lists_pieces(drawing, result)
-
-  var cells = List.filled(drawing.piece_sizes.size, List<Cell>())
-  for cell, piece in drawing.piece { cells[piece].push(cell) }
-  cells
+// Whether there are any shapes, and each has all of these cells.
+fn lies_in_all(layers: Layers, shapes: [Shape], cells: [Cell]) -> Bool {
+  not shapes.is_empty() and cells.all(cell => covered_by_all(layers, shapes, cell))
 }
