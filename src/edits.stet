@@ -1,7 +1,7 @@
 // Turns what a forester asks for into an act on cells or on a record, using the map that they see.
 import time { Date }
 import ./atlas { Atlas }
-import ./estate { Estate, SurveyName }
+import ./estate { Estate, ProperName }
 import ./grid { Cell, Grid, Rectangle }
 import ./log { Act, Correction, Drawing, Entry, EntryId, Naming, Treatment, Work }
 import ./patches { Patches }
@@ -14,7 +14,7 @@ pub type Edit =
   | combine(stands: List<Choice>)
   | treat(Treatment, stand: Choice, marked: List<Rectangle>, Date?)  // no marks mean all of it
   | correct(Correction, record: Text)
-  | name(stand: Choice, SurveyName)
+  | name(stand: Choice, ProperName)
 
 pub type Mistake =
   | unknown_stand(Text)
@@ -148,13 +148,13 @@ fn find(atlas: Atlas, choice: Choice) -> Int {
 
 fn why_not_found(atlas: Atlas, name: Str) -> Mistake {
   // A name such as ann1@e1 has its @ for another reason, and isn't a stand called ann1.
-  word = SurveyName.of(name) else return :unknown_stand(name)
+  word = ProperName.of(name) else return :unknown_stand(name)
   bearers = bearers_of(atlas, word).map(stand => atlas.names[stand])
   if bearers.is_empty() { :unknown_stand(name) } else { :shared_name(name, bearers) }
 }
 
 // The stands that have this name, with or without an @.
-fn bearers_of(atlas: Atlas, name: SurveyName) -> List<Int> {
+fn bearers_of(atlas: Atlas, name: ProperName) -> List<Int> {
   claim every stand, shown in atlas.names { result.has(stand) == has_name(shown, name) }
 
   var bearers = List<Int>()
@@ -186,7 +186,7 @@ fn record_to_correct(
   history[at].id()
 }
 
-fn naming_of(atlas: Atlas, stand: Int, name: SurveyName) -> Naming {
+fn naming_of(atlas: Atlas, stand: Int, name: ProperName) -> Naming {
   if bearers_of(atlas, name).any(other => other != stand) { fail Mistake.name_taken(name) }
   Naming { name, stand: atlas.names[stand], cells: atlas.stands.cells[stand] }
 }

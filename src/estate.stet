@@ -3,19 +3,21 @@ import ./grid { Cell, Grid }
 import ./log { Entry, EntryId }
 import ./patches { Patches }
 
-// These two spellings keep the names that are built from them distinct. A surveyed stand can't be
-// called ann1a, and a tablet can't be called ann1.
+// These two spellings keep the names that are built from them distinct. A stand can't be surveyed
+// or named as ann1a, and a tablet can't be called ann1.
 pub type TabletName = Text where not it.is_empty() and it.bytes.all(byte => byte is 'a'..='z')
-pub type SurveyName = Text where is_survey_name(it)
 
-fn is_survey_name(name: Str) -> Bool {
+// A name that a person chose for a stand, in the survey or by a naming.
+pub type ProperName = Text where is_proper_name(it)
+
+fn is_proper_name(name: Str) -> Bool {
   name.get(0) is some('A'..='Z') and name.bytes.all(byte => byte.is_letter() or byte.is_digit())
 }
 
 pub type Estate {
   pub readonly tablets: List<TabletName>,
   pub readonly survey: Patches,
-  pub readonly survey_names: List<SurveyName>,
+  pub readonly survey_names: List<ProperName>,
 }
   claim @survey_names.size == @survey.cells.size
 
@@ -23,7 +25,7 @@ pub type Estate {
 pub data DisconnectedStand { stray: Cell }
 
 // `stand_at` has the name of each cell's stand.
-pub fn Estate.new(take tablets: List<TabletName>, grid: Grid, stand_at: [SurveyName]) -> Estate {
+pub fn Estate.new(take tablets: List<TabletName>, grid: Grid, stand_at: [ProperName]) -> Estate {
   var ids = Map<Text, Int>(), labels = List<Int>()
   for name in stand_at { labels.push(ids.get_or_insert(name, ids.size)) }
 

@@ -17,7 +17,7 @@ pub data Drawing {
   piece_sizes: List<Size>,
 }
 
-// This is true of whatever an edit draws, and naming relies on it to tell when a stand is a whole
+// This is true of whatever an edit draws. `is_exactly` relies on it to tell when a stand is a whole
 // piece.
 pub spec fn Drawing.has_true_sizes(self) -> Bool {
   (every _, piece in @piece { piece < @piece_sizes.size })

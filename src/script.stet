@@ -2,7 +2,7 @@
 import time { Date }
 import ./crew { Faults, Percent }
 import ./edits { Choice, Edit }
-import ./estate { Estate, SurveyName, TabletName }
+import ./estate { Estate, ProperName, TabletName }
 import ./grid { Cell, Grid, Rectangle }
 import ./log { TabletId, Treatment }
 import ./records { Period }
@@ -80,7 +80,7 @@ const name_rule = "a stand's name is a capital letter, and then any letters and 
 
 fn parse_survey(take tablets: List<TabletName>, rows: [Line]) -> Estate {
   width = rows[0].words.size - 1
-  var stand_at = List<SurveyName>()
+  var stand_at = List<ProperName>()
   for row in rows {
     if width == 0 or row.words.size - 1 != width {
       fail BadLine {
@@ -90,7 +90,7 @@ fn parse_survey(take tablets: List<TabletName>, rows: [Line]) -> Estate {
     }
 
     for word in row.words[1..] {
-      stand_at.push(SurveyName.of(word) else fail BadLine { number: row.number, reason: name_rule })
+      stand_at.push(ProperName.of(word) else fail BadLine { number: row.number, reason: name_rule })
     }
   }
 
@@ -140,7 +140,7 @@ fn parse_edit(grid: Grid, words: [Text]) -> Edit {
       :split(parse_choice(grid, stand), words[2..].map(word => parse_area(grid, word)))
     ["combine", _, _, ..] => :combine(words[1..].map(word => parse_choice(grid, word)))
     ["name", stand, name] =>
-      :name(parse_choice(grid, stand), SurveyName.of(name) else fail unreadable(name_rule))
+      :name(parse_choice(grid, stand), ProperName.of(name) else fail unreadable(name_rule))
     ["strike", record] => :correct(:strike, record)
     ["restore", record] => :correct(:restore, record)
     else => fail unreadable(

@@ -4,7 +4,7 @@ import random
 import time { Date }
 import ./crew { Crew, Faults }
 import ./edits { Edit, Mistake }
-import ./estate { SurveyName }
+import ./estate { ProperName }
 import ./grid { Rectangle }
 import ./improvise { random_edit }
 import ./log { Treatment }
@@ -108,7 +108,7 @@ fn random_correction(model: Model, known: Set<Int>, edit rng: random.Rng) -> Edi
 }
 
 // There are few of these, and some are in the surveys, so that stands often get the same one.
-const given_names: List<SurveyName> = ["Oak", "Elm", "A", "B"]
+const given_names: List<ProperName> = ["Oak", "Elm", "A", "B"]
 
 // Gives none if the tablet refuses the name, which it does just when another stand has it.
 fn random_naming(edit crew: Crew, id: Size, view: View, edit rng: random.Rng) -> Edit? {

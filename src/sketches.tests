@@ -1,6 +1,6 @@
 // Helps tests write surveys and drawings as pictures.
 import ./edits { Edit }
-import ./estate { Estate, SurveyName, TabletName }
+import ./estate { Estate, ProperName, TabletName }
 import ./grid { Cell, Grid, Rectangle }
 import ./log { Drawing, Entry, TabletId, Tally }
 
@@ -28,6 +28,6 @@ pub fn thinning(stand: Str) -> Edit { :treat(:thinning, :named(stand), [], none)
 // The picture has a capital letter for each cell, and spaces separate its rows.
 pub fn estate_of(take tablets: List<TabletName>, picture: Str) -> Estate {
   rows = picture.words().list()
-  names = picture.replace(" ", "").char_list().map(letter => SurveyName("{letter}"))
+  names = picture.replace(" ", "").char_list().map(letter => ProperName("{letter}"))
   Estate(tablets, Grid { width: rows[0].size, height: rows.size }, names)
 }
