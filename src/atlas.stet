@@ -11,7 +11,7 @@ import ./patches { Patches }
 pub type Atlas {
   pub readonly layers: Layers,
   pub readonly stands: Patches,
-  pub readonly names: List<Text>,
+  pub readonly spellings: List<Text>,
   pub readonly refusals: List<Refusal>,
 }
   // No stand has ground from both sides of a boundary that its combinations didn't see.
@@ -22,22 +22,22 @@ pub fn Atlas.of(estate: Estate, log: Log) -> Atlas {
   claim identical(result.layers.history, log.history())
 
   // Every stand has a name, which fits its ground.
-  claim result.names.size == result.stands.cells.size
+  claim result.spellings.size == result.stands.cells.size
   claim every stand, cells in result.stands.cells {
     any name: Name {
       name.fits(estate.survey, result.layers, cells)
-        and result.names[stand] == name.spell(estate, result.layers)
+        and result.spellings[stand] == name.spell(estate, result.layers)
     }
   }
 
   // It's from the last naming that counts for the stand, if there is one, and then has an @ just if
   // another stand has it too.
   claim any unspelled: List<Name> {
-    unspelled.size == result.names.size
+    unspelled.size == result.spellings.size
       and marks_just_the_clashes(estate, result.layers, unspelled)
       and every stand, name in unspelled {
         is_last_naming(result.layers.history, result.stands.cells[stand], name.naming())
-          and result.names[stand] == name.spell(estate, result.layers)
+          and result.spellings[stand] == name.spell(estate, result.layers)
       }
   }
 
@@ -46,7 +46,7 @@ pub fn Atlas.of(estate: Estate, log: Log) -> Atlas {
   var unspelled = name_stands(estate.survey, layers, merged.stands)
   give_names(estate, layers, merged.stands, edit unspelled)
   names = unspelled.map(name => name.spell(estate, layers))
-  Atlas { layers, stands: merged.stands, names, refusals: merged.refusals }
+  Atlas { layers, stands: merged.stands, spellings: names, refusals: merged.refusals }
 }
 
 // Logs that hold the same entries give the same stands under the same names, however the entries

@@ -4,7 +4,7 @@ import ./sketches { estate_of, sketch }
 fn names(survey: Str, entries: [Frozen<Entry>]) -> List<Text> {
   var log = Log(2)
   for entry in entries { log.add(entry) }
-  Atlas.of(estate_of(["ann", "bo"], survey), log).names
+  Atlas.of(estate_of(["ann", "bo"], survey), log).spellings
 }
 
 test "a shape is named for the entry that drew it" {
@@ -40,5 +40,5 @@ test "a stand isn't named for an overlap that only has the same size" {
   }
 
   atlas = Atlas.of(estate_of(["ann", "bo", "cy"], "AAAB AAAC"), log)
-  expect atlas.stands.cells[2] == [2, 3] and atlas.names[2] == "ann1a+bo1a+cy1@c1"
+  expect atlas.stands.cells[2] == [2, 3] and atlas.spellings[2] == "ann1a+bo1a+cy1@c1"
 }

@@ -15,7 +15,8 @@ test "three foresters edit the same stand at once, and sync through a storm" {
   _ = crew.sync(crew.everyone())
 
   for id in 0..3 {
-    expect crew.atlas(id).names == ["ann1a+bo1a", "ann1b+bo1a+cy1@b1", "ann1a+bo1b", "ann1b+bo1b"]
+    expect crew.atlas(id).spellings
+      == ["ann1a+bo1a", "ann1b+bo1a+cy1@b1", "ann1a+bo1b", "ann1b+bo1b"]
   }
 }
 
@@ -45,7 +46,7 @@ test "an edit that a crash interrupts happens wholly or not at all" {
     var crew = crew_of_three(seed)
     survived = crew.crash_during(0, :combine([:named("A"), :named("B")]))
     outcomes.add(survived)
-    expect crew.atlas(0).names.join(" ") == if survived { "ann1" } else { "A B" }
+    expect crew.atlas(0).spellings.join(" ") == if survived { "ann1" } else { "A B" }
   }
 
   expect outcomes.size == 2

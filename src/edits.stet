@@ -82,7 +82,7 @@ pub fn act_for(estate: Estate, atlas: Atlas, change: Edit) -> Act {
     result is :naming(naming) and naming.name == name and any stand, cells in atlas.stands.cells {
       stand_meant_by(atlas, choice) == stand
         and naming.cells == cells
-        and every other, shown in atlas.names { other == stand or not has_name(shown, name) }
+        and every other, shown in atlas.spellings { other == stand or not has_name(shown, name) }
     }
   }
 
@@ -94,7 +94,7 @@ pub fn act_for(estate: Estate, atlas: Atlas, change: Edit) -> Act {
     :treat(treatment, choice, marked, date) => {
       stand = find(atlas, choice)
       cells = worked_cells(atlas, stand, marked)
-      work = Work { treatment, stand: atlas.names[stand], cells }
+      work = Work { treatment, stand: atlas.spellings[stand], cells }
       if date is some(day) { :dated_work(work, day) } else { :work(work) }
     }
     :correct(how, name) =>
@@ -105,7 +105,7 @@ pub fn act_for(estate: Estate, atlas: Atlas, change: Edit) -> Act {
 
 spec fn stand_meant_by(atlas: Atlas, choice: Choice) -> Int? {
   match choice {
-    :named(name) => if atlas.names.find(name) is some(stand) { Int(stand) } else { none }
+    :named(name) => if atlas.spellings.find(name) is some(stand) { Int(stand) } else { none }
     :at(cell) => atlas.stands.owner.get(cell)
   }
 }
@@ -141,7 +141,7 @@ fn find(atlas: Atlas, choice: Choice) -> Int {
   claim if succeeds { stand_meant_by(atlas, choice) == result }
 
   match choice {
-    :named(name) => atlas.names.find(name) else fail why_not_found(atlas, name)
+    :named(name) => atlas.spellings.find(name) else fail why_not_found(atlas, name)
     :at(cell) => atlas.stands.owner[cell]
   }
 }
@@ -149,16 +149,16 @@ fn find(atlas: Atlas, choice: Choice) -> Int {
 fn why_not_found(atlas: Atlas, name: Str) -> Mistake {
   // A name such as ann1@e1 has its @ for another reason, and isn't a stand called ann1.
   word = ProperName.of(name) else return :unknown_stand(name)
-  bearers = bearers_of(atlas, word).map(stand => atlas.names[stand])
+  bearers = bearers_of(atlas, word).map(stand => atlas.spellings[stand])
   if bearers.is_empty() { :unknown_stand(name) } else { :shared_name(name, bearers) }
 }
 
 // The stands that have this name, with or without an @.
 fn bearers_of(atlas: Atlas, name: ProperName) -> List<Int> {
-  claim every stand, shown in atlas.names { result.has(stand) == has_name(shown, name) }
+  claim every stand, shown in atlas.spellings { result.has(stand) == has_name(shown, name) }
 
   var bearers = List<Int>()
-  for stand, shown in atlas.names {
+  for stand, shown in atlas.spellings {
     if shown.cut('@').0 == name { bearers.push(stand) }
   }
 
@@ -188,7 +188,7 @@ fn record_to_correct(
 
 fn naming_of(atlas: Atlas, stand: Int, name: ProperName) -> Naming {
   if bearers_of(atlas, name).any(other => other != stand) { fail Mistake.name_taken(name) }
-  Naming { name, stand: atlas.names[stand], cells: atlas.stands.cells[stand] }
+  Naming { name, stand: atlas.spellings[stand], cells: atlas.stands.cells[stand] }
 }
 
 fn split(atlas: Atlas, stand: Int, marked: [Rectangle]) -> Drawing {
@@ -203,7 +203,7 @@ fn split(atlas: Atlas, stand: Int, marked: [Rectangle]) -> Drawing {
   }
 
   drawing = draw(atlas, [stand], sides_of(atlas, stand, marked))
-  if drawing.piece_sizes.size < 2 { fail Mistake.one_side_only(atlas.names[stand]) }
+  if drawing.piece_sizes.size < 2 { fail Mistake.one_side_only(atlas.spellings[stand]) }
   drawing
 }
 
@@ -215,7 +215,7 @@ fn worked_cells(atlas: Atlas, stand: Int, marked: [Rectangle]) -> List<Cell> {
   if marked.is_empty() { return atlas.stands.cells[stand] }
   sides = sides_of(atlas, stand, marked)
   cells = atlas.stands.cells[stand].filter(cell => sides[cell] == marked_side)
-  if cells.is_empty() { fail Mistake.nothing_marked(atlas.names[stand]) }
+  if cells.is_empty() { fail Mistake.nothing_marked(atlas.spellings[stand]) }
   cells
 }
 
@@ -292,7 +292,7 @@ fn draw(atlas: Atlas, replaced: [Int], sides: [Int]) -> Drawing {
   }
 
   patches = Patches.of(atlas.stands.grid, sides)
-  replaces = replaced.map(stand => atlas.names[stand])
+  replaces = replaced.map(stand => atlas.spellings[stand])
   var drawing = Drawing { replaces, piece: Map(), piece_sizes: [] }
   for at, cells in patches.cells {
     invariant drawing.has_true_sizes() and follows(drawing, sides)

@@ -30,7 +30,7 @@ pub fn random_edit(atlas: Atlas, edit rng: random.Rng) -> Edit {
   chosen else random_work(atlas, cell, edit rng)
 }
 
-fn name_at(atlas: Atlas, cell: Cell) -> Str { atlas.names[atlas.stands.owner[cell]] }
+fn name_at(atlas: Atlas, cell: Cell) -> Str { atlas.spellings[atlas.stands.owner[cell]] }
 
 fn random_work(atlas: Atlas, cell: Cell, edit rng: random.Rng) -> Edit {
   treatment: Treatment = if rng.chance(0.5) { :planting } else { :thinning }
@@ -68,5 +68,5 @@ fn random_combination(atlas: Atlas, cell: Cell, edit rng: random.Rng) -> Edit? {
   count: Size = if rng.chance(0.25) { 2 } else { 1 }
   var chosen = rng.sample(neighbors.keys(), count)
   chosen.insert(0, stand)
-  :combine(chosen.map(each => :named(atlas.names[each])))
+  :combine(chosen.map(each => :named(atlas.spellings[each])))
 }

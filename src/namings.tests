@@ -12,7 +12,7 @@ fn names_after(steps: Str) -> Text {
     perform(edit crew, step, edit rng, _ => {})
   }
 
-  crew.atlas(0).names.join(" ")
+  crew.atlas(0).spellings.join(" ")
 }
 
 test "a stand goes by the last name that it was given" {

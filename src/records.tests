@@ -19,7 +19,7 @@ test "work follows its ground into stands that its forester never saw" {
   ground = Ground.of(atlas.layers.history, 6)
   stands = atlas.stands.cells
 
-  expect atlas.names == ["bo2a", "bo2b", "C", "bo2c"]
+  expect atlas.spellings == ["bo2a", "bo2b", "C", "bo2c"]
   expect stands.map(cells => ground.treated_area(cells, [:planting])) == [2, 1, 0, 0]
   expect stands.map(cells => ground.treated_area(cells, Treatment.all)) == [2, 1, 1, 0]
   expect ground.jobs(stands[0]) == [Share { of: 2, cells: 2 }, Share { of: 0, cells: 2 }]

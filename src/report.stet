@@ -76,7 +76,7 @@ pub fn ledger_report(estate: Estate, atlas: Atlas, ledger: Ledger) -> Text {
 }
 
 fn stand_line(atlas: Atlas, stand: Int, areas: Areas) -> Text {
-  "{stand + 1}. {atlas.names[stand]}: {figures(areas)}"
+  "{stand + 1}. {atlas.spellings[stand]}: {figures(areas)}"
 }
 
 fn figures(areas: Areas) -> Text {

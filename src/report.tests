@@ -93,7 +93,7 @@ test "pieces after the 26th get names of their own, which the confirmation gives
   var crew = Crew(Frozen.of(estate_of(["ann"], "A".repeat(28))), 1)
   entry = crew.make(0, :split(:named("A"), marks(List.filled_by(14, half => Size(half * 2)))))
   names = "abcdefghijklmnopqrstuvwxyz".char_list().map(last => "ann1{last}") + ["ann1aa", "ann1ab"]
-  expect crew.atlas(0).names == names
+  expect crew.atlas(0).spellings == names
   expect confirmation(crew.estate, entry) == "ann1: ann split A into {names.join(", ")}"
 }
 

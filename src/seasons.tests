@@ -60,8 +60,8 @@ fn check_records(model: Model, known: Set<Int>, edit crew: Crew, id: Size) {
 
 fn view_of(edit crew: Crew, id: Size) -> View {
   atlas = crew.atlas(id)
-  expect Set.of(atlas.names).size == atlas.names.size
-  atlas.stands.owner.map(stand => atlas.names[stand])
+  expect Set.of(atlas.spellings).size == atlas.spellings.size
+  atlas.stands.owner.map(stand => atlas.spellings[stand])
 }
 
 // There are few enough of these for ties to be common.

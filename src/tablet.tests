@@ -27,9 +27,9 @@ test "answers can be repeated or early, and what they bring survives a crash" {
   ann.make(:combine([:named("ann1b"), :named("B")]))
   second = ann.hear(:question([1, 0])) else panic("ann2 is new")
 
-  expect bo.hear(second) is none and bo.tablet.atlas().names == ["A", "B"]
+  expect bo.hear(second) is none and bo.tablet.atlas().spellings == ["A", "B"]
   for message in [first, first, second, first] { _ = bo.hear(message) }
-  expect bo.tablet.atlas().names == ["ann1a", "ann2"]
+  expect bo.tablet.atlas().spellings == ["ann1a", "ann2"]
 
   bo.restart()
   expect bo.tablet.log == ann.tablet.log
@@ -43,7 +43,7 @@ test "an edit that wasn't saved is never sent" {
   expect ann.hear(:question([0, 0])) is none
 
   ann.restart()
-  expect ann.tablet.atlas().names == ["A", "B"]
+  expect ann.tablet.atlas().spellings == ["A", "B"]
 }
 
 test "a long backlog comes in several answers" {
