@@ -4,7 +4,7 @@ import ./sketches { estate_of, sketch }
 fn names(survey: Str, entries: [Frozen<Entry>]) -> List<Text> {
   var log = Log(2)
   for entry in entries { log.add(entry) }
-  Atlas.of(estate_of(["ann", "bo"], survey), log).spellings
+  Atlas.of(Frozen.of(estate_of(["ann", "bo"], survey)), log).spellings
 }
 
 test "a shape is named for the entry that drew it" {
@@ -39,6 +39,6 @@ test "a stand isn't named for an overlap that only has the same size" {
     log.add(sketch(author, [0, 0, 0], picture))
   }
 
-  atlas = Atlas.of(estate_of(["ann", "bo", "cy"], "AAAB AAAC"), log)
+  atlas = Atlas.of(Frozen.of(estate_of(["ann", "bo", "cy"], "AAAB AAAC")), log)
   expect atlas.stands.cells[2] == [2, 3] and atlas.spellings[2] == "ann1a+bo1a+cy1@c1"
 }

@@ -4,6 +4,7 @@ import ./atlas { Atlas }
 import ./estate { Estate, ProperName }
 import ./grid { Cell, Grid, Rectangle }
 import ./log { Act, Correction, Drawing, Entry, EntryId, Naming, Treatment, Work }
+import ./names { has_name }
 import ./patches { Patches }
 import ./strikes { is_struck, unlifted_strikes }
 
@@ -110,8 +111,6 @@ spec fn stand_meant_by(atlas: Atlas, choice: Choice) -> Int? {
   }
 }
 
-spec fn has_name(shown: Str, name: Str) -> Bool { shown.cut('@').0 == name }
-
 spec fn covers_just(drawing: Drawing, atlas: Atlas, choices: [Choice]) -> Bool {
   every cell: Cell {
     drawing.piece.has(cell)
@@ -147,22 +146,8 @@ fn find(atlas: Atlas, choice: Choice) -> Int {
 }
 
 fn why_not_found(atlas: Atlas, name: Str) -> Mistake {
-  // A name such as ann1@e1 has its @ for another reason, and isn't a stand called ann1.
-  word = ProperName.of(name) else return :unknown_stand(name)
-  bearers = bearers_of(atlas, word).map(stand => atlas.spellings[stand])
+  bearers = atlas.bearers_of(name).map(stand => atlas.spellings[stand])
   if bearers.is_empty() { :unknown_stand(name) } else { :shared_name(name, bearers) }
-}
-
-// The stands that have this name, with or without an @.
-fn bearers_of(atlas: Atlas, name: ProperName) -> List<Int> {
-  claim every stand, shown in atlas.spellings { result.has(stand) == has_name(shown, name) }
-
-  var bearers = List<Int>()
-  for stand, shown in atlas.spellings {
-    if shown.cut('@').0 == name { bearers.push(stand) }
-  }
-
-  bearers
 }
 
 fn is_record_called(estate: Estate, entry: Entry, name: Str) -> Bool {
@@ -187,7 +172,7 @@ fn record_to_correct(
 }
 
 fn naming_of(atlas: Atlas, stand: Int, name: ProperName) -> Naming {
-  if bearers_of(atlas, name).any(other => other != stand) { fail Mistake.name_taken(name) }
+  if atlas.bearers_of(name).any(other => other != stand) { fail Mistake.name_taken(name) }
   Naming { name, stand: atlas.spellings[stand], cells: atlas.stands.cells[stand] }
 }
 

@@ -2,7 +2,7 @@ import ./log { Log }
 import ./sketches { estate_of, marks, sketch }
 
 fn act(change: Edit) -> Act {
-  estate = estate_of(["ann"], "AAAB CCDB")
+  estate = Frozen.of(estate_of(["ann"], "AAAB CCDB"))
   act_for(estate, Atlas.of(estate, Log(1)), change)
 }
 

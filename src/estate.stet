@@ -10,7 +10,7 @@ pub type TabletName = Text where not it.is_empty() and it.bytes.all(byte => byte
 // A name that a person chose for a stand, in the survey or by a naming.
 pub type ProperName = Text where is_proper_name(it)
 
-fn is_proper_name(name: Str) -> Bool {
+pub fn is_proper_name(name: Str) -> Bool {
   name.get(0) is some('A'..='Z') and name.bytes.all(byte => byte.is_letter() or byte.is_digit())
 }
 

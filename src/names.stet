@@ -1,9 +1,8 @@
 // Names each stand for the ground that it has.
 import ./common_areas { CommonAreas, fills_common_ground }
-import ./estate { Estate }
+import ./estate { Estate, ProperName, is_proper_name }
 import ./grid { Cell, letters }
 import ./layers { Layers, Shape }
-import ./log { Naming }
 import ./patches { Patches }
 import ./shapes { covered_by_all, is_common_ground, is_exactly, same_cells, sizes_are_true }
 
@@ -34,21 +33,56 @@ pub spec fn Name.naming(self) -> Size? {
   if self is :given(at) | :namesake(at, _) { at } else { none }
 }
 
+// The given name or survey name that a stand has, with or without an @.
+pub spec fn proper_name_of(estate: Estate, layers: Layers, name: Name) -> Str? {
+  match name {
+    :surveyed(stand) => estate.survey_names.get(stand)
+    :given(at) | :namesake(at, _)
+      if layers.history.get(at) is some(entry) and entry.act is :naming(naming) => naming.name
+    else => none
+  }
+}
+
+// The spelling is this name, with or without an @ after it.
+pub spec fn has_name(spelling: Str, name: Str) -> Bool { spelling.cut('@').0 == name }
+
+// The spelling begins with the name's proper name, if it has one, and can't be taken for another.
+pub spec fn is_spelling_of(estate: Estate, layers: Layers, name: Name, spelling: Str) -> Bool {
+  every word: ProperName {
+    has_name(spelling, word) == (proper_name_of(estate, layers, name) == word)
+  }
+}
+
+// A name that's made from entries' names has none, even if it has an @.
+pub fn Name.proper_name(self, estate: Estate, layers: Layers) -> Str? {
+  claim result == proper_name_of(estate, layers, self)
+
+  match self {
+    :surveyed(stand) => estate.survey_names[stand]
+    :given(at) | :namesake(at, _) => name_given_at(layers, at)
+    :drawn(_) | :overlap(_) | :made_from(_, _) => none
+  }
+}
+
 pub fn Name.spell(self, estate: Estate, layers: Layers) -> Text {
+  claim is_spelling_of(estate, layers, self, result)
+
   match self {
     :surveyed(stand) => estate.survey_names[stand]
     :drawn(shape) => shape_name(estate, layers, shape)
     :overlap(shapes) => joined_names(estate, layers, shapes)
     :made_from(shapes, first) =>
       "{joined_names(estate, layers, shapes)}@{estate.grid().cell_name(first)}"
-    :given(at) => naming_at(layers, at).name
-    :namesake(at, first) => "{naming_at(layers, at).name}@{estate.grid().cell_name(first)}"
+    :given(at) => name_given_at(layers, at)
+    :namesake(at, first) => "{name_given_at(layers, at)}@{estate.grid().cell_name(first)}"
   }
 }
 
-pub fn naming_at(layers: Layers, at: Size) -> read Naming {
+// A naming is saved with plain text, so its type doesn't say that the name is a proper one.
+fn name_given_at(layers: Layers, at: Size) -> Str {
   :naming(naming) = layers.history[at].act else panic("only a naming gives a name")
-  naming
+  if not is_proper_name(naming.name) { panic("an edit only gives a proper name") }
+  naming.name
 }
 
 // The combination ann1 draws the shape ann1, and the split ann2 draws ann2a, ann2b and so on.

@@ -4,7 +4,7 @@ import ./estate { Estate }
 import ./grid { Cell }
 import ./layers { Layers }
 import ./log { Entry }
-import ./names { Name, naming_at }
+import ./names { Name, proper_name_of }
 import ./patches { Patches }
 import ./shapes { is_exactly, is_piece }
 
@@ -32,22 +32,12 @@ pub spec fn is_last_naming(history: [Frozen<Entry>], cells: [Cell], last: Size?)
     }
 }
 
-// The given name or survey name that a stand has, with or without an @.
-spec fn word_of(estate: Estate, layers: Layers, name: Name) -> Str? {
-  match name {
-    :surveyed(stand) => estate.survey_names.get(stand)
-    :given(at) | :namesake(at, _)
-      if layers.history.get(at) is some(entry) and entry.act is :naming(naming) => naming.name
-    else => none
-  }
-}
-
 // A given name has an @ just while another stand has the name too, by a naming or from the survey.
 pub spec fn marks_just_the_clashes(estate: Estate, layers: Layers, names: [Name]) -> Bool {
   every a, name in names {
     if name.naming() is not none {
       (name is :namesake(_, _)) == any b, other in names {
-        a != b and word_of(estate, layers, name) == word_of(estate, layers, other)
+        a != b and proper_name_of(estate, layers, name) == proper_name_of(estate, layers, other)
       }
     }
   }
@@ -94,12 +84,7 @@ fn mark_clashes(estate: Estate, layers: Layers, stands: Patches, edit names: Lis
       or (name is :given(at) and names[stand] is :namesake(same, _) and same == at)
   }
 
-  words: List<Text?> = names.map(name => if name is :surveyed(_) | :given(_) {
-    name.spell(estate, layers)
-  } else {
-    none
-  })
-
+  words: List<Text?> = names.map(name => name.proper_name(estate, layers))
   shared = repeated(words)
   for stand, word in words {
     if names[stand] is :given(at) and shared.has(word) {
