@@ -42,6 +42,11 @@ pub table Mistake.message(self) -> Text {
   :name_taken(name)           => "another stand is already called {name} on this tablet"
 }
 
+// An edit puts each cell of the map on one of three sides. These are labels for `Patches.of`.
+const outside = 0        // not in a chosen stand
+const unmarked_side = 1  // in one, and not marked, as is all of a combination
+const marked_side = 2
+
 pub fn act_for(estate: Estate, atlas: Atlas, change: Edit) -> Act {
   // Work is recorded on just the marked cells that the chosen stand has now, or on all of them.
   claim if succeeds and change is :treat(treatment, choice, marked, date) {
@@ -208,7 +213,7 @@ fn worked_cells(atlas: Atlas, stand: Int, marked: [Rectangle]) -> List<Cell> {
 fn sides_of(atlas: Atlas, stand: Int, marked: [Rectangle]) -> List<Int> {
   claim are_sides(result, atlas.stands, stand, marked)
 
-  var sides = atlas.stands.owner.map(owner => if owner == stand { 1 } else { outside })
+  var sides = atlas.stands.owner.map(owner => if owner == stand { unmarked_side } else { outside })
   for rectangle in marked { mark(atlas.stands.grid.cells_in(rectangle), edit sides) }
 
   sides
@@ -222,7 +227,7 @@ spec fn are_sides(sides: [Int], stands: Patches, stand: Int, marked: [Rectangle]
       } else if is_marked(stands.grid, marked, cell) {
         marked_side
       } else {
-        1
+        unmarked_side
       }
   }
 }
@@ -258,16 +263,11 @@ fn combine(atlas: Atlas, choices: [Choice]) -> Drawing {
 
   if stands.size < 2 { fail Mistake.too_few_stands }
 
-  sides = atlas.stands.owner.map(owner => if stands.has(owner) { 1 } else { outside })
+  sides = atlas.stands.owner.map(owner => if stands.has(owner) { unmarked_side } else { outside })
   drawing = draw(atlas, stands.keys(), sides)
   if drawing.piece_sizes.size > 1 { fail Mistake.not_adjoining }
   drawing
 }
-
-// The side of a cell that a drawing doesn't cover.
-const outside = 0
-
-const marked_side = 2
 
 // Makes a piece of each connected patch of each side.
 fn draw(atlas: Atlas, replaced: [Int], sides: [Int]) -> Drawing {
