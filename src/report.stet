@@ -3,11 +3,12 @@ import unicode
 import ./atlas { Atlas }
 import ./estate { Estate }
 import ./grid { Cell, letters }
+import ./layers { Layers }
 import ./ledger { Ledger }
 import ./log { Entry }
 import ./names { shape_name }
 import ./picture { legend, picture }
-import ./records { Areas, Ground, Share, ancestry, namings_by_stand }
+import ./records { Ancestor, Areas, Ground, Share, ancestry, namings_by_stand }
 
 // What an entry did, as in "ann split A".
 pub fn describe(estate: Estate, entry: Entry) -> Text {
@@ -93,41 +94,40 @@ fn past(
   namings: [Share<Size>],
   cells: [Cell],
 ) -> Text {
-  var rows = List<List<Text>>()
+  var listing = Listing { cells: cells.size }
   for job in ground.jobs(cells) {
     entry = ground.history[job.of]
-    rows.push([
-      "work",
-      estate.entry_name(entry),
-      fraction(job.cells, cells.size),
-      describe(estate, entry) + strike_note(estate, ground, job.of),
-    ])
+    story = describe(estate, entry) + strike_note(estate, ground, job.of)
+    listing.add("work", estate.entry_name(entry), job.cells, story)
   }
 
   for naming in namings {
     entry = atlas.layers.history[naming.of]
-    rows.push([
-      "name",
-      estate.entry_name(entry),
-      fraction(naming.cells, cells.size),
-      describe(estate, entry),
-    ])
+    listing.add("name", estate.entry_name(entry), naming.cells, describe(estate, entry))
   }
 
   for ancestor in ancestry(estate, atlas, cells) {
-    share = fraction(ancestor.cells, cells.size)
-    rows.push(match ancestor.of {
-      :drawn(shape) => [
-        "from",
-        shape_name(estate, atlas.layers, shape),
-        share,
-        describe(estate, atlas.layers.history[shape.entry]),
-      ]
-      :surveyed(stand) => ["from", estate.survey_names[stand], share, "surveyed"]
-    })
+    (name, story) = name_and_origin(estate, atlas.layers, ancestor.of)
+    listing.add("from", name, ancestor.cells, story)
   }
 
-  unicode.format_table(rows, [:left, :left, :right])
+  unicode.format_table(listing.rows, [:left, :left, :right])
+}
+
+// The rows for a stand that has this many cells.
+type Listing { cells: Size, rows: List<List<Text>> = [] }
+
+// As in "work  ann2  4 of 7  ann planted ann1b".
+fn Listing.add(edit self, kind: Str, take name: Text, covered: Size, take story: Text) {
+  @rows.push([kind, name, "{covered.with_commas()} of {@cells.with_commas()}", story])
+}
+
+fn name_and_origin(estate: Estate, layers: Layers, ancestor: Ancestor) -> (Text, Text) {
+  match ancestor {
+    :drawn(shape) =>
+      (shape_name(estate, layers, shape), describe(estate, layers.history[shape.entry]))
+    :surveyed(stand) => (estate.survey_names[stand], "surveyed")
+  }
 }
 
 fn strike_note(estate: Estate, ground: Ground, job: Size) -> Text {
@@ -137,8 +137,6 @@ fn strike_note(estate: Estate, ground: Ground, job: Size) -> Text {
   names = strikes.sorted_by(id => (id.author, id.index)).map(id => estate.name_of(id))
   " (struck by {names.join(", ")})"
 }
-
-fn fraction(part: Size, whole: Size) -> Text { "{part.with_commas()} of {whole.with_commas()}" }
 
 // The stands that one combination failed to join, and the splits that stopped it.
 type Shortfall { stands: Set<Int> = Set(), splits: Set<Size> = Set() }
