@@ -1,11 +1,9 @@
-import ./play { play }
-import ./script { parse }
+import ./playback { sayings }
 
 // The lines of the ledger that these steps end with.
 fn last_ledger(steps: [Str]) -> List<Text> {
-  var last = ""
-  script = parse("tablets cy ann\nrow A A B\n" + steps.join("\n"))
-  play(script, 1, said => last = said)
+  said = sayings("tablets cy ann\nrow A A B\n" + steps.join("\n"))
+  last = said.last() else panic("a ledger was printed")
   expect last.starts_with("\nThe ledger") and last.ends_with("\n\n")
   last.trim().lines().map(line => copy line)
 }

@@ -1,13 +1,10 @@
-fn entry(author: TabletId, take seen: Tally) -> Frozen<Entry> {
-  work = Work { treatment: :planting, stand: "A", cells: [0] }
-  Frozen.of(Entry { author, seen, act: :work(work) })
-}
+import ./sketches { work_entry }
 
 test "an entry waits for what its author had seen, and is only taken once" {
   var log = Log(2)
-  first = entry(1, [0, 0])
-  reply = entry(0, [0, 1])
-  expect not log.is_ready_for(reply) and not log.is_ready_for(entry(1, [0, 1]))
+  first = work_entry(1, [0, 0])
+  reply = work_entry(0, [0, 1])
+  expect not log.is_ready_for(reply) and not log.is_ready_for(work_entry(1, [0, 1]))
 
   log.add(first)
   expect log.is_ready_for(reply) and not log.is_ready_for(first)
@@ -15,7 +12,12 @@ test "an entry waits for what its author had seen, and is only taken once" {
 }
 
 test "history has one order, whatever order the entries came in" {
-  entries = [entry(0, [0, 0]), entry(1, [0, 0]), entry(1, [0, 1]), entry(0, [1, 2])]
+  entries = [
+    work_entry(0, [0, 0]),
+    work_entry(1, [0, 0]),
+    work_entry(1, [0, 1]),
+    work_entry(0, [1, 2]),
+  ]
   var log = Log(2)
   for at in each([0, 1, 2, 3], [1, 0, 2, 3], [1, 2, 0, 3]) { log.add(entries[at]) }
 

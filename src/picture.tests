@@ -1,13 +1,10 @@
 import ./grid { Grid }
-import ./log { Entry, Treatment, Work }
-
-fn job(treatment: Treatment, take cells: List<Cell>) -> Frozen<Entry> {
-  Frozen.of(Entry { author: 0, seen: [0], act: :work(Work { treatment, stand: "A", cells }) })
-}
+import ./sketches { work_entry }
 
 test "borders run between stands, and work is marked on its cells" {
   stands = Patches.of(Grid { width: 3, height: 2 }, [0, 0, 1, 2, 0, 1])
-  ground = Ground.of([job(:planting, [0, 1]), job(:thinning, [1, 2])], 6)
+  jobs = [work_entry(0, [0], :planting, [0, 1]), work_entry(0, [0], :thinning, [1, 2])]
+  ground = Ground.of(jobs, 6)
   expect picture(stands, ground).lines() == [
     "    a   b   c",
     "  ┌───────┬───┐",

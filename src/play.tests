@@ -1,4 +1,5 @@
 import ./crew { Faults }
+import ./playback { printed }
 import ./script { parse }
 
 const opening = "tablets ann bo cy\nrow A A A B\n"
@@ -6,9 +7,7 @@ const opening = "tablets ann bo cy\nrow A A A B\n"
 data OutputLost {}
 
 fn played(steps: Str, seed: Int = 1) -> List<Text> {
-  var output = ""
-  play(parse(opening + steps), seed, said => output.add(said))
-  output.lines().map(line => copy line)
+  printed(opening + steps, seed).lines().map(line => copy line)
 }
 
 test "a sync of two tablets leaves out the third, and agrees without it" {

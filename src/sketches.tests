@@ -1,8 +1,8 @@
-// Helps tests write surveys and drawings as pictures.
+// Helps tests make entries, edits and estates. Surveys and drawings are written as pictures.
 import ./edits { Edit }
 import ./estate { Estate, ProperName, TabletName }
 import ./grid { Cell, Grid, Rectangle }
-import ./log { Drawing, Entry, TabletId, Tally }
+import ./log { Drawing, Entry, TabletId, Tally, Treatment, Work }
 
 // The picture has a digit for each cell that's in a piece, and a dot for each other cell. Spaces
 // separate its rows.
@@ -16,6 +16,16 @@ pub fn sketch(author: TabletId, take seen: Tally, picture: Str) -> Frozen<Entry>
   }
 
   Frozen.of(Entry { author, seen, act: :drawing(Drawing { replaces: [], piece, piece_sizes }) })
+}
+
+// A record of work on a stand called A.
+pub fn work_entry(
+  author: TabletId,
+  take seen: Tally,
+  treatment: Treatment = :planting,
+  cells: [Cell] = [0],
+) -> Frozen<Entry> {
+  Frozen.of(Entry { author, seen, act: :work(Work { treatment, stand: "A", cells }) })
 }
 
 // Marks each of these cells by itself.

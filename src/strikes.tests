@@ -1,9 +1,5 @@
-import ./log { Correction, TabletId, Tally, Work }
-
-fn planted(author: TabletId, take seen: Tally) -> Frozen<Entry> {
-  work = Work { treatment: :planting, stand: "A", cells: [0] }
-  Frozen.of(Entry { author, seen, act: :work(work) })
-}
+import ./log { Correction, TabletId, Tally }
+import ./sketches { work_entry }
 
 // Corrects one of the first tablet's records.
 fn corrected(author: TabletId, take seen: Tally, how: Correction, index: Size) -> Frozen<Entry> {
@@ -12,7 +8,7 @@ fn corrected(author: TabletId, take seen: Tally, how: Correction, index: Size) -
 
 test "a restore lifts the strikes that its author had seen, and no other" {
   history = [
-    planted(0, [0, 0, 0]),
+    work_entry(0, [0, 0, 0]),
     corrected(1, [1, 0, 0], :strike, 0),
     corrected(2, [1, 0, 0], :strike, 0),
     corrected(0, [1, 1, 0], :restore, 0),
@@ -27,8 +23,8 @@ test "a restore lifts the strikes that its author had seen, and no other" {
 
 test "a restore leaves the strikes of other records alone" {
   history = [
-    planted(0, [0]),
-    planted(0, [1]),
+    work_entry(0, [0]),
+    work_entry(0, [1]),
     corrected(0, [2], :strike, 0),
     corrected(0, [3], :strike, 1),
     corrected(0, [4], :restore, 0),

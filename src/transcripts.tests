@@ -1,12 +1,5 @@
 // Whole scripts that keep a ledger or name stands, with all that they print. The owner wrote these.
-import ./play { play }
-import ./script { parse }
-
-fn printed(script: Str) -> Text {
-  var output = ""
-  play(parse(script), 1, said => output.add(said))
-  output
-}
+import ./playback { printed }
 
 test "dated work on parts of a stand is added up by stands that were drawn without seeing it" {
   script = """
