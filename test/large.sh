@@ -1,6 +1,7 @@
 #!/bin/sh
 # Runs the built program, $PROGRAM, on large maps, a long season and the worst radio.
 set -eu
+. "$(dirname "$0")/helpers.sh"
 
 # Prints a square survey with this many cells a side, in square stands of the second size.
 survey() {
@@ -22,7 +23,7 @@ check() {
   awk '/^The map on / { report = $4 ~ /^ann/ ? "ann" : "bo"; next } report { print > report }' out
   sed '/^$/d' ann > ann.lines
   sed '/^$/d' bo | cmp - ann.lines
-  cells=$(awk '/^[0-9]+\. / { gsub(",", "", $3); total += $3 } END { print total }' ann)
+  cells=$(total_cells ann)
   [ "$cells" = "$1" ] || { echo "expected $1 cells, but the stands have $cells"; exit 1; }
 }
 

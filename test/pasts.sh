@@ -2,49 +2,9 @@
 # However often some ground was redrawn before, competing edits on it merge quickly, and don't slow
 # the edits after them. This runs the built program, $PROGRAM.
 set -eu
+. "$(dirname "$0")/helpers.sh"
 
 cpu_seconds=10  # The slowest script needs about three.
-
-helpers='
-  function letters(x) { return (x < 26 ? "" : letters(int(x / 26) - 1)) sprintf("%c", 97 + x % 26) }
-  function cell(x, y) { return letters(x) (y + 1) }
-  function box(x1, y1, x2, y2) { return " " cell(x1, y1) ":" cell(x2, y2) }
-  function at(x, y) { return " @" cell(x, y) }
-
-  # A is a square with this many cells a side, at the top left. The rest is B.
-  function survey(width, height, side,    x, y) {
-    for (y = 0; y < height; y++) {
-      printf "row"
-      for (x = 0; x < width; x++) printf (x < side && y < side ? " A" : " B")
-      print ""
-    }
-  }
-
-  function cut_columns(tablet, width, height,    x) {
-    printf "%s: split @a1", tablet
-    for (x = 0; x < width; x += 2) printf "%s", box(x, 0, x, height - 1)
-    print ""
-  }
-
-  function cut_rows(tablet, width, height,    y) {
-    printf "%s: split @a1", tablet
-    for (y = 0; y < height; y += 2) printf "%s", box(0, y, width - 1, y)
-    print ""
-  }
-
-  # Ann makes each straight cut through the square in turn, and combines the pieces again.
-  function cut_and_combine(side,    i) {
-    for (i = 0; i < side - 1; i++) {
-      print "ann: split @a1" box(0, 0, i, side - 1) "\nann: combine @a1" at(side - 1, side - 1)
-      print "ann: split @a1" box(0, 0, side - 1, i) "\nann: combine @a1" at(side - 1, side - 1)
-    }
-  }
-
-  function pieces(entry, from, to,    i, names) {
-    for (i = from; i < to; i++) names = names " " entry letters(i)
-    return names
-  }
-'
 
 failed=0
 
@@ -59,25 +19,31 @@ plays_quickly() {
 # Ann cuts up the square and combines it again, into two halves. Then she combines those, while bo
 # combines one of them with B. The last argument is a checksum of all that this should print.
 check_halves() {
-  awk -v past="$1" -v side="$2" -v plantings="$3" "$helpers"'BEGIN {
-    print "tablets ann bo"
-    survey(side + 1, side, side)
-    if (past == "strips") {
-      cut_columns("ann", side, side)
-      print "ann: combine" pieces("ann1", 0, side)
-      cut_rows("ann", side, side)
-      print "ann: combine" pieces("ann3", 0, side / 2)
-      print "ann: combine" pieces("ann3", side / 2, side)
-    } else {
-      cut_and_combine(side)
-      print "ann: split @a1" box(0, 0, side - 1, side / 2 - 1)
+  awk -v past="$1" -v side="$2" -v plantings="$3" "$awk_helpers"'
+    function pieces(entry, from, to,    i, names) {
+      for (i = from; i < to; i++) names = names " " entry letters(i)
+      return names
     }
 
-    far = at(side - 1, side - 1)
-    print "sync\nann: combine @a1" far "\nbo: combine" far " B\nsync"
-    for (i = 0; i < plantings; i++) print "ann: plant @a1"
-    print "ann: ledger"
-  }' > script
+    BEGIN {
+      print "tablets ann bo"
+      survey(side + 1, side, side)
+      if (past == "strips") {
+        cut_columns("ann", side, side)
+        print "ann: combine" pieces("ann1", 0, side)
+        cut_rows("ann", side, side)
+        print "ann: combine" pieces("ann3", 0, side / 2)
+        print "ann: combine" pieces("ann3", side / 2, side)
+      } else {
+        cut_and_combine(side)
+        print "ann: split @a1" box(0, 0, side - 1, side / 2 - 1)
+      }
+
+      far = at(side - 1, side - 1)
+      print "sync\nann: combine @a1" far "\nbo: combine" far " B\nsync"
+      for (i = 0; i < plantings; i++) print "ann: plant @a1"
+      print "ann: ledger"
+    }' > script
   plays_quickly "$1 of $2" || return 0
   [ "$(cksum < out)" = "$4" ] || { echo "$1 of $2: ended with $(tail -n 3 out)"; failed=1; }
 }
@@ -89,7 +55,7 @@ check_halves cuts 40 10 '1370320213 8582'
 # The square at the top left, and the rest of the map, each get one of these pasts. Then foresters
 # make edits that compete, and ann plants twenty times.
 story() {
-  awk -v past="$1" -v side="$2" -v ending="$3" "$helpers"'
+  awk -v past="$1" -v side="$2" -v ending="$3" "$awk_helpers"'
     function column_cells(from, to,    x, cells) {
       for (x = from; x < to; x++) cells = cells at(x, 0)
       return cells

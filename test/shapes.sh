@@ -2,6 +2,7 @@
 # However three foresters' drawings cross, merging them takes about as long as drawing the map.
 # This runs the built program, $PROGRAM, on every pair of some awkward splits.
 set -eu
+. "$(dirname "$0")/helpers.sh"
 
 side=400
 cpu_seconds=10  # Each pair needs about one.
@@ -9,9 +10,8 @@ cpu_seconds=10  # Each pair needs about one.
 # Prints a script in which ann and bo split the forest in these two ways, while cy combines it with
 # the ponds that are scattered through it.
 script() {
-  awk -v side=$side -v ann="$1" -v bo="$2" '
-    function letters(x) { return (x < 26 ? "" : letters(int(x / 26) - 1)) sprintf("%c", 97 + x % 26) }
-    function mark(x1, y1, x2, y2) { printf " %s%d:%s%d", letters(x1), y1 + 1, letters(x2), y2 + 1 }
+  awk -v side=$side -v ann="$1" -v bo="$2" "$awk_helpers"'
+    function mark(x1, y1, x2, y2) { printf "%s", box(x1, y1, x2, y2) }
 
     function split_forest(tablet, shape,    last, i, j) {
       last = side - 1
@@ -54,7 +54,7 @@ for first; do
   for second; do
     script "$first" "$second" > script
     if (ulimit -t $cpu_seconds; "$PROGRAM" script > out); then
-      cells=$(awk '/^[0-9]+\. / { gsub(",", "", $3); total += $3 } END { print total }' out)
+      cells=$(total_cells out)
       [ "$cells" = $((side * side)) ] || { echo "$first and $second: $cells cells"; failed=1; }
     else
       echo "$first and $second: failed, or took over $cpu_seconds seconds"
