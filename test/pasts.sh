@@ -52,10 +52,11 @@ check_halves strips 100 20 '1279339487 5527'
 check_halves strips 300 0 '1929819083 9927'
 check_halves cuts 40 10 '1370320213 8582'
 
-# The square at the top left, and the rest of the map, each get one of these pasts. Then foresters
-# make edits that compete, and ann plants twenty times.
-story() {
-  awk -v past="$1" -v side="$2" -v ending="$3" "$awk_helpers"'
+# A story has a past, which redraws the square at the top left and the rest of the map, and then an
+# ending, in which foresters make edits that compete. This runs the awk statements that write a part
+# of one. The square has $side cells a side, and `rest` chooses the stand that's around it.
+write() {
+  awk -v side="$side" "$awk_helpers"'
     function column_cells(from, to,    x, cells) {
       for (x = from; x < to; x++) cells = cells at(x, 0)
       return cells
@@ -75,52 +76,102 @@ story() {
       print ""
     }
 
+    # Cuts columns and then rows of this length, and combines those of the square each time.
+    function strip_and_combine(across) {
+      cut_columns("ann", across, across)
+      print "ann: combine" column_cells(0, side)
+      cut_rows("ann", side, across)
+      print "ann: combine" row_cells(0, side, 1)
+    }
+
+    function halve() { print "ann: split @a1" box(0, 0, last, half - 1) }
+
     BEGIN {
       whole = side * 3 / 2
       last = side - 1
       half = side / 2
       rest = at(whole - 1, whole - 1)
-      print "tablets ann bo cy"
-      survey(whole, whole, past == "strips" || past == "cuts" ? side : whole)
-
-      if (past == "cuts") {
-        cut_and_combine(side)
-      } else if (past == "crossed") {
-        cut_columns("ann", whole, whole)
-        cut_rows("bo", whole, whole)
-        print "sync"
-        combine_cells(1)
-        combine_cells(0)
-      } else {
-        # With leftovers, the strips go right across the map, and some of them make up the rest.
-        across = past == "leftovers" ? whole : side
-        cut_columns("ann", across, across)
-        print "ann: combine" column_cells(0, side)
-        cut_rows("ann", side, across)
-        print "ann: combine" row_cells(0, side, 1)
-        if (across > side) print "ann: combine" column_cells(side, whole) row_cells(side, whole, 1)
-      }
-
-      if (ending == "rows" || ending == "alternate") cut_rows("ann", side, side)
-      else print "ann: split @a1" box(0, 0, last, half - 1)
-      if (ending == "thirds") print "ann: split" at(0, last) box(0, half, half - 1, last)
-      print "sync"
-
-      if (ending == "halves" || ending == "recut") {
-        print "ann: combine @a1" at(0, last) "\nbo: combine" at(0, last) rest
-        if (ending == "recut") cut_columns("cy", side, half)
-      } else if (ending == "thirds") {
-        print "ann: combine @a1" at(0, last) "\nbo: combine @a1" at(last, last) rest
-      } else if (ending == "rows") {
-        print "ann: combine" row_cells(0, side, 1) "\nbo: combine" row_cells(1, side, 2) rest
-      } else {
-        print "ann: combine" row_cells(0, side, 2) rest "\nbo: combine" row_cells(1, side, 2) rest
-      }
-
-      print "sync"
-      for (i = 0; i < 20; i++) print "ann: plant @a1"
-      print "ann: ledger"
+      '"$1"'
     }'
+}
+
+past_strips() {
+  write '
+    survey(whole, whole, side)
+    strip_and_combine(side)'
+}
+
+# The strips go right across the map, and some of them make up the rest.
+past_leftovers() {
+  write '
+    survey(whole, whole, whole)
+    strip_and_combine(whole)
+    print "ann: combine" column_cells(side, whole) row_cells(side, whole, 1)'
+}
+
+past_crossed() {
+  write '
+    survey(whole, whole, whole)
+    cut_columns("ann", whole, whole)
+    cut_rows("bo", whole, whole)
+    print "sync"
+    combine_cells(1)
+    combine_cells(0)'
+}
+
+past_cuts() {
+  write '
+    survey(whole, whole, side)
+    cut_and_combine(side)'
+}
+
+ending_halves() {
+  write '
+    halve()
+    print "sync"
+    print "ann: combine @a1" at(0, last)
+    print "bo: combine" at(0, last) rest'
+}
+
+ending_recut() {
+  ending_halves
+  write 'cut_columns("cy", side, half)'
+}
+
+ending_thirds() {
+  write '
+    halve()
+    print "ann: split" at(0, last) box(0, half, half - 1, last)
+    print "sync"
+    print "ann: combine @a1" at(0, last)
+    print "bo: combine @a1" at(last, last) rest'
+}
+
+ending_rows() {
+  write '
+    cut_rows("ann", side, side)
+    print "sync"
+    print "ann: combine" row_cells(0, side, 1)
+    print "bo: combine" row_cells(1, side, 2) rest'
+}
+
+ending_alternate() {
+  write '
+    cut_rows("ann", side, side)
+    print "sync"
+    print "ann: combine" row_cells(0, side, 2) rest
+    print "bo: combine" row_cells(1, side, 2) rest'
+}
+
+# After the past and the ending, ann plants twenty times.
+story() {
+  side=$2
+  echo 'tablets ann bo cy'
+  "past_$1"
+  "ending_$3"
+  echo 'sync'
+  for _ in $(seq 20); do echo 'ann: plant @a1'; done
+  echo 'ann: ledger'
 }
 
 for past in 'strips 200' 'leftovers 200' 'crossed 80' 'cuts 36'; do
