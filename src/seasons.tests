@@ -7,7 +7,7 @@ import ./edits { Edit, Mistake }
 import ./estate { ProperName }
 import ./grid { Rectangle }
 import ./improvise { random_edit }
-import ./log { Treatment }
+import ./log { Tally, Treatment }
 import ./model { Model, View, bearers_of, check_own_edit, stand_called }
 import ./model_borders { check_borders }
 import ./model_names { check_names }
@@ -136,87 +136,126 @@ fn check_shared_names(model: Model, edit crew: Crew, id: Size, view: View) {
   }
 }
 
-fn play_season(
-  survey: Str,
-  seed: Int,
-  steps: Int,
-  keeps_records: Bool = false,
-  gives_names: Bool = false,
-) {
+// What most of a season's edits are about.
+type Focus = redrawing | record_keeping | naming
+
+// The real crew, and the model of what it has done.
+type Season {
+  crew: Crew,
+  model: Model,
+  focus: Focus,
+  rng: random.Rng,
+  shown: Map<Tally, (View, Text)> = Map(),  // the map and report that each tally first gave
+}
+
+fn Season.new(survey: Str, seed: Int, focus: Focus) -> Season {
   var crew = Crew(Frozen.of(estate_of(["ann", "bo", "cy", "dee"], survey)), seed)
   crew.faults = Faults { loss: 30, delay: 40, repeat: 20, crash: 15 }
-  var model = Model {
+  model = Model {
     crew: ["ann", "bo", "cy", "dee"],
     width: crew.estate.grid().width,
     survey: survey.replace(" ", ""),
   }
 
-  var rng = random.stream(seed, 1), shown = Map<List<Size>, (View, Text)>()
+  Season { crew, model, focus, rng: random.stream(seed, 1) }
+}
 
+fn Season.take_random_step(edit self, id: Size) {
+  if @rng.chance(0.3) {
+    group = @rng.sample(@crew.everyone(), Size(@rng.between(2, 4)))
+    _ = @crew.sync(group, Size(@rng.between(1, 12)))
+  } else if @rng.chance(0.1) {
+    @crew.crash(id)
+  } else {
+    change = @pick_edit(id)
+    @carry_out(id, change)
+  }
+}
+
+fn Season.known_to(self, id: Size) -> Set<Int> { @model.known(@crew.log(id).tally()) }
+
+fn Season.pick_edit(edit self, id: Size) -> Edit {
+  view = view_of(edit @crew, id)
+  if @focus == :naming and @rng.chance(0.6) {
+    random_naming(edit @crew, id, view, edit @rng) else random_record(view, edit @rng)
+  } else if @focus == :record_keeping and @rng.chance(0.8) {
+    known = @known_to(id)
+    correction = if @rng.chance(0.6) { random_correction(@model, known, edit @rng) } else { none }
+    correction else random_record(view, edit @rng)
+  } else {
+    random_edit(@crew.atlas(id), edit @rng)
+  }
+}
+
+// Now and then the power fails as the edit is saved. The model only hears of one that survives.
+fn Season.carry_out(edit self, id: Size, change: Edit) {
+  before = view_of(edit @crew, id)
+  deed = @model.deed(id, @known_to(id), before, change)
+  if @rng.chance(0.2) {
+    if not @crew.crash_during(id, change) { return }
+  } else {
+    _ = @crew.make(id, change)
+  }
+
+  check_own_edit(deed, before, view_of(edit @crew, id))
+  @model.deeds.push(deed)
+}
+
+// Nothing is forgotten or made up. `held` is the tablet's tally from before the step.
+fn Season.check_entries(self, id: Size, held: Tally) {
+  tally = @crew.log(id).tally()
+  expect every author, count in held { tally[author] >= count }
+  expect tally[id] == @model.deeds.count(deed => deed.author == id)
+  for author, entries in @crew.log(id).by_author {
+    expect entries == @crew.log(author).by_author[author][..entries.size]
+  }
+}
+
+// The same entries always give the same map, so the model is only asked the first time.
+fn Season.check_map(edit self, id: Size) {
+  tally = @crew.log(id).tally()
+  view = view_of(edit @crew, id)
+  var said = ""
+  perform(edit @crew, :show(id), edit @rng, lines => said.add(lines))
+  (heading, some(report)) = said.trim_start().cut('\n') else panic("a map has a heading")
+  expect heading.starts_with("The map on {@model.crew[id]}'s tablet, from {tally.sum()} ")
+  if @shown.get(tally) is some(earlier) {
+    expect view == earlier.0 and report == earlier.1
+  } else {
+    check_against(@model, edit @crew, id, view, report)
+    @shown[tally] = (view, report)
+  }
+}
+
+fn check_against(model: Model, edit crew: Crew, id: Size, view: View, report: Str) {
+  known = model.known(crew.log(id).tally())
+  check_history(model, known, crew, id)
+  model.check_stands(known, view)
+  check_borders(model, known, view)
+  check_names(model, known, view)
+  check_shared_names(model, edit crew, id, view)
+  check_records(model, known, edit crew, id)
+  check_report(model, known, view, report)
+  check_ledgers(model, known, edit crew, id)
+}
+
+// Takes this many random steps and then syncs everyone, checking every tablet each time.
+fn play_season(survey: Str, seed: Int, steps: Int, focus: Focus = :redrawing) {
+  var season = Season(survey, seed, focus)
+  everyone = season.crew.everyone()
   for step in 0..=steps {
-    id = Size(rng.below(4))
-    held = crew.everyone().map(each => crew.log(each).tally())
-    if step == steps {
-      _ = crew.sync(crew.everyone())
-      expect model.known(crew.log(id).tally()).size == model.deeds.size
-    } else if rng.chance(0.3) {
-      _ = crew.sync(rng.sample(crew.everyone(), Size(rng.between(2, 4))), Size(rng.between(1, 12)))
-    } else if rng.chance(0.1) {
-      crew.crash(id)
+    id = Size(season.rng.below(everyone.size))
+    held = everyone.map(each => season.crew.log(each).tally())
+    if step < steps {
+      season.take_random_step(id)
     } else {
-      before = view_of(edit crew, id)
-      seen = model.known(held[id])
-      change = if gives_names and rng.chance(0.6) {
-        random_naming(edit crew, id, before, edit rng) else random_record(before, edit rng)
-      } else if keeps_records and rng.chance(0.8) {
-        correction = if rng.chance(0.6) { random_correction(model, seen, edit rng) } else { none }
-        correction else random_record(before, edit rng)
-      } else {
-        random_edit(crew.atlas(id), edit rng)
-      }
-
-      deed = model.deed(id, seen, before, change)
-      var happened = true
-      if rng.chance(0.2) {
-        happened = crew.crash_during(id, change)
-      } else {
-        _ = crew.make(id, change)
-      }
-
-      if happened {
-        check_own_edit(deed, before, view_of(edit crew, id))
-        model.deeds.push(deed)
-      }
+      _ = season.crew.sync(everyone)
+      expect season.known_to(id).size == season.model.deeds.size
     }
 
-    for tablet in crew.everyone() {
-      // Nothing is forgotten or made up, and the same entries always give the same map.
-      tally = crew.log(tablet).tally()
-      expect every author, count in held[tablet] { tally[author] >= count }
-      expect tally[tablet] == model.deeds.count(deed => deed.author == tablet)
-      for author, entries in crew.log(tablet).by_author {
-        expect entries == crew.log(author).by_author[author][..entries.size]
-      }
-
-      view = view_of(edit crew, tablet)
-      var said = ""
-      perform(edit crew, :show(tablet), edit rng, lines => said.add(lines))
-      (heading, some(report)) = said.trim_start().cut('\n') else panic("a map has a heading")
-      expect heading.starts_with("The map on {model.crew[tablet]}'s tablet, from {tally.sum()} ")
-      if shown.get(tally) is some(earlier) {
-        expect view == earlier.0 and report == earlier.1
-      } else {
-        known = model.known(tally)
-        check_history(model, known, crew, tablet)
-        model.check_stands(known, view)
-        check_borders(model, known, view)
-        check_names(model, known, view)
-        check_shared_names(model, edit crew, tablet, view)
-        check_records(model, known, edit crew, tablet)
-        check_report(model, known, view, report)
-        check_ledgers(model, known, edit crew, tablet)
-        shown[tally] = (view, report)
-      }
+    for tablet in everyone {
+      season.check_entries(tablet, held[tablet])
+      season.check_map(tablet)
     }
   }
 }
@@ -237,20 +276,15 @@ test "the rules hold all through a long season" {
 
 test "the rules hold through a season of record-keeping" {
   set_time_limit(120s)
-  play_season(each("A", "AABBCC", "AABB AABB CCCD CEED"), each(0..20), 70, keeps_records: true)
+  play_season(each("A", "AABBCC", "AABB AABB CCCD CEED"), each(0..20), 70, :record_keeping)
 }
 
 test "the rules hold through a season of naming" {
   set_time_limit(120s)
-  play_season(
-    each("A", "ABC", "AABBCC", "AB CD", "AABB AABB CCCD CEED"),
-    each(0..20),
-    70,
-    gives_names: true,
-  )
+  play_season(each("A", "ABC", "AABBCC", "AB CD", "AABB AABB CCCD CEED"), each(0..20), 70, :naming)
 }
 
 // A drawing beside some named ground makes it a stand again, after its name was used elsewhere.
 test "the rules hold when named ground comes back without being drawn over" {
-  play_season("AABB AABB CCCD CEED", 1193, 70, gives_names: true)
+  play_season("AABB AABB CCCD CEED", 1193, 70, :naming)
 }
