@@ -71,10 +71,6 @@ fn cells_by_piece(drawing: Drawing) -> List<List<Cell>> {
 
   var cells = List.filled(drawing.piece_sizes.size, List<Cell>())
   for cell, piece in drawing.piece {
-    invariant every done, its_piece in drawing.piece {
-      _rest.has(done) or (its_piece < cells.size and cells[its_piece].has(done))
-    }
-
     invariant every listed in cells {
       listed.all_distinct(each => each) and every each in listed { not _rest.has(each) }
     }

@@ -97,7 +97,7 @@ fn sift(
         prove are_all_lifted(history, older, a, b)
       } else {
         prove united.has(a) and far.covered.has(b)
-        prove unites(drawing, a, b)
+        prove unites(drawing, a, b)  // So it lifts what it saw, and `inside` has the rest.
       }
     }
   }

@@ -51,6 +51,7 @@ pub fn merge(survey: Patches, layers: Layers) -> Merged {
   is_contested = flag_contested(overlaps, borders)
   var groups = Groups.of(overlaps, kinds_of_cells(layers, is_contested)), refusals = List<Refusal>()
   for seam in borders {
+    // Samples only stand in for contested cells, and a seam only joins those.
     invariant are_kinds(layers.history, is_contested, groups.kinds)
     invariant every a, id in groups.owner {
       every b, other in groups.owner {
