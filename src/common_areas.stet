@@ -36,7 +36,9 @@ pub fn CommonAreas.of(layers: Layers) -> CommonAreas {
   CommonAreas { layers, measured: Map(), piece_cells: Map() }
 }
 
-pub fn CommonAreas.measure(edit self, shapes: [Shape]) -> Size {
+// An area that's no larger than the stand that asks won't be asked about again, so it isn't kept.
+// `stand_size` makes no difference to the answer.
+pub fn CommonAreas.measure(edit self, shapes: [Shape], stand_size: Size) -> Size {
   require shapes.size > 0
   claim is_common_area(@layers, shapes, result) and identical(@layers, old @layers)
 
@@ -49,21 +51,28 @@ pub fn CommonAreas.measure(edit self, shapes: [Shape]) -> Size {
   }
 
   candidates = @piece_cells[smallest.entry][smallest.piece]
-  area = candidates.count(cell => covered_by_all(@layers, shapes, cell))
-  spec common = candidates.filter(cell => covered_by_all(@layers, shapes, cell))
+  others = shapes.filter(shape => shape != smallest)
+  area = candidates.count(cell => covered_by_all(@layers, others, cell))
+  spec common = candidates.filter(cell => covered_by_all(@layers, others, cell))
+  prove every cell: Cell { candidates.has(cell) == is_in(@layers, smallest, cell) }
+  prove shapes.has(smallest) and every shape in shapes { shape == smallest or others.has(shape) }
+  prove every shape in others { shapes.has(shape) }
   prove every cell: Cell {
-    if is_in(@layers, smallest, cell) { candidates.has(cell) }
+    common.has(cell)
+      == (candidates.has(cell) and every shape in others { is_in(@layers, shape, cell) })
   }
 
   prove is_common_ground(@layers, shapes, common)
   prove common.all_distinct(cell => cell) and common.size == area
-  @measured[shapes] = area
+  if area > stand_size { @measured[shapes] = area }
   area
 }
 
 spec fn lists_pieces(drawing: Drawing, by_piece: [List<Cell>]) -> Bool {
   (every cell, piece in drawing.piece { piece < by_piece.size and by_piece[piece].has(cell) })
-    and every cells in by_piece { cells.all_distinct(cell => cell) }
+    and every piece, cells in by_piece {
+      cells.all_distinct(cell => cell) and every cell in cells { drawing.piece.get(cell) == piece }
+    }
 }
 
 fn cells_by_piece(drawing: Drawing) -> List<List<Cell>> {
@@ -71,8 +80,9 @@ fn cells_by_piece(drawing: Drawing) -> List<List<Cell>> {
 
   var cells = List.filled(drawing.piece_sizes.size, List<Cell>())
   for cell, piece in drawing.piece {
-    invariant every listed in cells {
-      listed.all_distinct(each => each) and every each in listed { not _rest.has(each) }
+    invariant every its_piece, listed in cells {
+      listed.all_distinct(each => each)
+        and every each in listed { not _rest.has(each) and drawing.piece.get(each) == its_piece }
     }
 
     cells[piece].push(cell)

@@ -144,7 +144,7 @@ fn stand_name(survey: Patches, layers: Layers, cells: [Cell], edit areas: Common
   // A combination that made no difference to this stand doesn't rename it.
   pieces = shapes.filter(shape => not layers.history[shape.entry].is_combination())
   for crossing in [pieces[..], shapes[..]] {
-    if lies_in_all(layers, crossing, cells) and areas.measure(crossing) == cells.size {
+    if lies_in_all(layers, crossing, cells) and areas.measure(crossing, cells.size) == cells.size {
       proof fills_common_ground(layers, crossing, cells)
       return :overlap(crossing)
     }
