@@ -94,7 +94,7 @@ fn sift(
         prove are_all_lifted(history, older, a, b)
       } else if drawing.piece_at(b) is none {
         prove united.has(a)
-        prove are_all_lifted(history, older, a, b)
+        prove are_all_lifted(history, older, a, b)  // This pair is one of `across`.
       } else {
         prove united.has(a) and far.covered.has(b)
         prove unites(drawing, a, b)  // So it lifts what it saw, and `inside` has the rest.
