@@ -33,6 +33,7 @@
   or `Ridge`, is refused when its line is reached, as an unknown stand is.
 - A refused edit stops the script. A line that can't be read stops it before anything is played.
 - `improvise` makes no marked work, dates, strikes or namings.
+- The speed that README.md gives is enough.
 
 ### Combinations that compete
 

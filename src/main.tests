@@ -4,6 +4,8 @@ import sha256
 import server/scenarios { CommandResult, run_command, write_file }
 
 const ridge: [u8] = embed "../examples/ridge.txt"
+const day: [u8] = embed "../examples/day.txt"
+const readme: [u8] = embed "../README.md"
 const opening = "tablets ann bo\nrow A A B\n"
 
 fn with_tool(scene: fn()) { scenarios.run(main, autostart: false, files: [], scene) }
@@ -22,6 +24,14 @@ test "the seed changes the faults, but never the map that they end in" with scen
     others = [2, 3, -4].map(seed => run_command("--seed={seed}", input: ridge).stdout)
     expect others.any(output => output != first.stdout)
     expect others.all(output => map_in(output) == map_in(first.stdout))
+  })
+}
+
+test "README.md shows its first script, and all that it prints" with scenarios {
+  blocks = readme.utf8_lossy().split_text("```\n").map(block => copy block)
+  with_tool(() => {
+    expect blocks[1].bytes == day
+    expect run_command("", input: day) == CommandResult { exit_code: 0, stdout: blocks[5] }
   })
 }
 
